@@ -1,0 +1,50 @@
+// A hardware description tree, reduced to what renumbering needs. As in a devicetree blob, the
+// numbers in all of its properties lie end to end, node after node. Each is called a cell.
+
+// In a devicetree, 0 and 0xffffffff both mean "no handle".
+pub const max_handle = 0xffff_fffe
+
+pub type Role =
+  | number  // anything else, including a reference to a handle in another tree
+  | handle  // the handle of the node that it's in
+  | fixup   // a reference to a handle in this tree
+
+pub type Tree { pub readonly cells: List<u32>, pub readonly roles: List<Role> }
+  claim @roles.size == @cells.size
+
+pub table Flaw    | message: Str {
+  invalid_handle  | "a handle must be from 1 to 0xfffffffe"
+  repeated_handle | "another node already has this handle"
+  dangling_fixup  | "no node in this listing has the handle that this fixup points at"
+}
+
+pub data BadCell { at: Size, flaw: Flaw }
+
+pub fn Tree.new(take cells: List<u32>, take roles: List<Role>) -> Tree {
+  require roles.size == cells.size
+
+  var handles = Set<u32>()
+  for at, role in roles {
+    if role is not :handle { continue }
+    if not 1 <= cells[at] <= max_handle { fail BadCell { at, flaw: :invalid_handle } }
+    if handles.has(cells[at]) { fail BadCell { at, flaw: :repeated_handle } }
+    handles.add(cells[at])
+  }
+
+  // This needs a second pass, since a fixup may come before its handle.
+  for at, role in roles {
+    if role is :fixup and not handles.has(cells[at]) { fail BadCell { at, flaw: :dangling_fixup } }
+  }
+
+  Tree { cells, roles }
+}
+
+// Returns 0 if no node has a handle.
+pub fn Tree.highest_handle(self) -> u32 {
+  var highest = u32(0)
+  for at, role in @roles {
+    if role is :handle { highest = max(highest, @cells[at]) }
+  }
+
+  highest
+}
