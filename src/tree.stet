@@ -1,6 +1,8 @@
 // A hardware description tree, reduced to what renumbering needs. As in a devicetree blob, the
 // numbers in all of its properties lie end to end, node after node. Each is called a cell.
 
+part routines
+
 // In a devicetree, 0 and 0xffffffff both mean "no handle".
 pub const max_handle = 0xffff_fffe
 

@@ -25,3 +25,22 @@ test "a fixup points at a handle, which may come later" {
   expect Tree([4, 4], [:fixup, :handle]).cells == [4, 4]
   expect Tree([4, 5, 5], [:handle, :number, :fixup]) fails BadCell { at: 2, flaw: :dangling_fixup }
 }
+
+test "the walk shifts handles and fixups, and leaves numbers alone" {
+  roles: List<Role> = [:fixup, :handle, :number, :handle, :fixup, :number]
+  expect walk(Tree([2, 1, 2, 2, 1, 0xffff_ffff], roles), 10)
+    == Tree([12, 11, 2, 12, 11, 0xffff_ffff], roles)
+}
+
+test "the walk goes up to the largest valid handle, and no further" {
+  overlay = Tree([1, 5], [:handle, :handle])
+  expect walk(overlay, 0xffff_fff9) == Tree([0xffff_fffa, 0xffff_fffe], [:handle, :handle])
+
+  // In 32 bits, 5 would become 0xffffffff, 0 and 3.
+  expect walk(overlay, each(0xffff_fffa, 0xffff_fffb, 0xffff_fffe)) is none
+}
+
+test "an overlay with no handles fits above any base" {
+  overlay = Tree([9], [:number])
+  expect walk(overlay, max_handle) == overlay
+}
