@@ -1,0 +1,147 @@
+// Reads the listing format, which README.md describes:
+//
+//   /soc/clock                    // a node
+//     phandle = 1                 // its handle
+//   /soc/uart@1000
+//     compatible = "ns16550a"
+//     clocks = &1 0x20            // a local fixup, and a number
+//     dma-coherent
+import scan
+import ./tree { Role, Tree }
+
+const blanks = ascii_set(" \t\r")
+const word_ends = ascii_set(" \t\r\n")
+const string_stops = ascii_set("\"\\\n")
+const name_chars = ascii_set_where(c => c.is_letter() or c.is_digit() or ",._+-@#?".has(c))
+
+// Where a cell's number is in the text, without its `&`.
+data Span { start: Size, end: Size }
+
+pub type Listing { text: Str, pub readonly tree: Tree, spans: List<Span> }
+
+pub fn read(text: Str) -> Listing fails scan.ParseError {
+  var reader = Reader { input: scan.new(text) }
+  while not reader.input.is_at_end() { reader.read_line() }
+
+  Reader { input, cells, roles, spans, .. } = take reader
+  checked = Tree(cells, roles) catch bad {
+    fail input.error_at(spans[bad.at].start, bad.flaw.message)
+  }
+
+  Listing { text, tree: checked, spans }
+}
+
+type Reader {
+  input: scan.Scanner,
+  cells: List<u32> = [],
+  roles: List<Role> = [],
+  spans: List<Span> = [],
+  paths: Set<Text> = Set(),
+  node_handle: u32? = none,  // of the node that's being read
+}
+
+fn Reader.read_line(edit self) {
+  if @has_more_on_line() {
+    if @input.peek_byte() == '/' { @read_node() } else { @read_property() }
+    if @has_more_on_line() { fail @input.error("expected the end of the line") }
+  }
+
+  _ = @input.eat("\n")
+}
+
+// Skips blanks and a comment, and returns whether anything else is left on the line.
+fn Reader.has_more_on_line(edit self) -> Bool {
+  @input.skip_while(blanks)
+  if @input.eat("//") { _ = @input.eat_until('\n') }
+  @input.peek_byte() is some(byte) and byte != '\n'
+}
+
+fn Reader.read_node(edit self) {
+  start = @input.offset()
+  path = @input.eat_until_one_of(word_ends)
+  if not is_path(path) {
+    fail @input.error_at(start, "expected a path such as /soc/uart@1000")
+  }
+
+  if @paths.has(path) { fail @input.error_at(start, "this node is already listed") }
+  @paths.add(path)
+  @node_handle = none
+}
+
+// Each node has only one spelling, so that a repeated node is always noticed.
+fn is_path(path: Str) -> Bool {
+  names = path.strip_prefix("/") else return false
+  names.is_empty()
+    or names.split('/').all(name => name.size > 0 and name.skip(0, name_chars) == name.size)
+}
+
+fn Reader.read_property(edit self) {
+  start = @input.offset()
+  name = @input.eat_while(name_chars)
+  if name.is_empty() {
+    fail @input.error("expected a node's path or a property's name")
+  }
+
+  if @paths.is_empty() {
+    fail @input.error_at(start, "a property must follow a node's path")
+  }
+
+  is_handle = name == "phandle" or name == "linux,phandle"
+  if not @has_more_on_line() and not is_handle { return }
+  if not @input.eat("=") { fail @input.error("expected =") }
+  if not @has_more_on_line() { fail @input.error("expected a value") }
+  if is_handle { return @read_handle() }
+
+  while @has_more_on_line() {
+    if @input.eat("\"") {
+      @skip_string()
+    } else {
+      role = if @input.eat("&") { Role.fixup } else { Role.number }
+      _ = @read_cell(role)
+    }
+  }
+}
+
+// A node may give its handle again, as older trees do under both names. The repeat is kept as a
+// fixup that points at the first, so that the two move together.
+fn Reader.read_handle(edit self) {
+  start = @input.offset()
+  if @node_handle is some(first) {
+    if @read_cell(:fixup) != first {
+      fail @input.error_at(start, "this node already has a different handle")
+    }
+  } else {
+    @node_handle = @read_cell(:handle)
+  }
+}
+
+// Skips the rest of a string, whose opening quote has been read.
+fn Reader.skip_string(edit self) {
+  loop {
+    _ = @input.eat_until_one_of(string_stops)
+    if @input.eat("\"") { return }
+    if not @input.eat("\\") { fail @input.error("expected a closing quote") }
+    _ = @input.eat("\"") or @input.eat("\\")
+  }
+}
+
+fn Reader.read_cell(edit self, role: Role) -> u32 {
+  start = @input.offset()
+  cell = parse_cell(@input.eat_until_one_of(word_ends))
+    else fail @input.error_at(start, "expected a number from 0 to 0xffffffff")
+
+  @cells.push(cell)
+  @roles.push(role)
+  @spans.push(Span { start, end: @input.offset() })
+  cell
+}
+
+fn parse_cell(word: Str) -> u32? {
+  number = if word.strip_prefix("0x") is some(digits) {
+    digits.parse_digits(16)
+  } else {
+    word.parse_digits(10)
+  }
+
+  u32.of(try number)
+}
