@@ -1,4 +1,4 @@
-// Reads the listing format, which README.md describes:
+// Reads and rewrites the listing format, which README.md describes:
 //
 //   /soc/clock                    // a node
 //     phandle = 1                 // its handle
@@ -29,6 +29,29 @@ pub fn read(text: Str) -> Listing fails scan.ParseError {
   }
 
   Listing { text, tree: checked, spans }
+}
+
+// Returns the listing's text with the numbers of `renumbered`, which has to have come from its
+// tree. Only numbers that differ are rewritten, so that a diff shows just those.
+pub fn Listing.text_with(self, renumbered: Tree) -> Text {
+  require renumbered.cells.size == @spans.size
+
+  var output = "", copied: Size = 0
+  for at, span in @spans {
+    cell = renumbered.cells[at]
+    if cell == @tree.cells[at] { continue }
+    output.add(@text[copied..span.start])
+    output.add(spelled_like(@text[span.start..span.end], cell))
+    copied = span.end
+  }
+
+  output.add(@text[copied..])
+  output
+}
+
+// A number in hex stays in hex, with at least as many digits.
+fn spelled_like(original: Str, cell: Int) -> Text {
+  if original.strip_prefix("0x") is some(digits) { "0x{cell.hex(digits.size)}" } else { "{cell}" }
 }
 
 type Reader {

@@ -63,9 +63,33 @@ test "a bad handle or fixup is reported where it's written" {
     == "3:9: no node in this listing has the handle that this fixup points at"
 }
 
-test "damaged input is read or refused, without a panic or a hang" (position: u16, new_byte: u8?) {
+fn shifted(text: Str, base_highest: u32) -> Text {
+  overlay = read(text)
+  overlay.text_with(tree.walk(overlay.tree, base_highest) else panic("the overlay should fit"))
+}
+
+test "rewriting changes only the numbers that moved" {
+  expect shifted(every_feature, 0) == every_feature
+  expect shifted(every_feature, 15)
+    == every_feature
+      .replace("&0x02 0xFFFFFFFF\t&1", "&0x11 0xFFFFFFFF\t&16")
+      .replace("phandle = 1\n", "phandle = 16\n")
+      .replace("phandle = 2\r", "phandle = 17\r")
+      .replace("phandle = 0x2", "phandle = 0x11")
+}
+
+test "a number in hex keeps its leading zeros" {
+  expect shifted("/a\nphandle = 0x0001\n", 0xff) == "/a\nphandle = 0x0100\n"
+}
+
+test "damaged input is refused, or else rewritten so that it reads back" (
+  position: u16,
+  new_byte: u8?,
+) {
   var input = copy every_feature.bytes
   at = Int(position) % input.size
   if new_byte is some(byte) { input[at] = byte } else { input.truncate(at) }
-  _ = refusal(input.utf8_lossy())
+  text = input.utf8_lossy()
+  overlay = read(text) catch _ { return }
+  expect tree.walk(overlay.tree, 99) == read(shifted(text, 99)).tree
 }
