@@ -11,8 +11,16 @@ pub type Role =
   | handle  // the handle of the node that it's in
   | fixup   // a reference to a handle in this tree
 
-pub type Tree { pub readonly cells: List<u32>, pub readonly roles: List<Role> }
+pub type Tree {
+  pub readonly cells: List<u32>,
+  pub readonly roles: List<Role>,
+  // The relocation table, which has the position of each handle and fixup, in order.
+  pub readonly relocations: List<Size>,
+}
   claim @roles.size == @cells.size
+  claim every at in @relocations { at < @roles.size }
+  claim every at, role in @roles { @relocations.has(at) == (role is not :number) }
+  claim every i in 1..@relocations.size { @relocations[i - 1] < @relocations[i] }
 
 pub table Flaw    | message: Str {
   invalid_handle  | "a handle must be from 1 to 0xfffffffe"
@@ -34,11 +42,14 @@ pub fn Tree.new(take cells: List<u32>, take roles: List<Role>) -> Tree {
   }
 
   // This needs a second pass, since a fixup may come before its handle.
+  var relocations = List<Size>()
   for at, role in roles {
+    if role is :number { continue }
     if role is :fixup and not handles.has(cells[at]) { fail BadCell { at, flaw: :dangling_fixup } }
+    relocations.push(at)
   }
 
-  Tree { cells, roles }
+  Tree { cells, roles, relocations }
 }
 
 // Returns 0 if no node has a handle.
