@@ -3,7 +3,8 @@ import cli
 import io
 import system
 import ./listing { Listing }
-import ./tree { max_handle }
+import ./renumbering
+import ./tree { Tree, max_handle }
 
 // Moves a hardware description overlay's handles above those of its base tree.
 type Command =
@@ -12,10 +13,11 @@ type Command =
 
 Command is cli.Cli
 
-table Problem | exit_code: u8 {
-  rejected    | 1
-  bad_input   | 2
-  lost_output | 3
+table Problem  | exit_code: u8 {
+  rejected     | 1
+  bad_input    | 2
+  lost_output  | 3
+  disagreement | 4
 }
 
 data Failure { problem: Problem, message: Text }
@@ -36,15 +38,31 @@ fn print(text: Str) {
   }
 }
 
-fn renumber(base_file: cli.File, overlay_file: cli.File) {
+fn renumber(base_file: cli.File, overlay_file: cli.File, fast: fn(take Tree, u32) -> Tree?) {
   base_text = read_text(base_file)
   base = read_listing(base_file, base_text)
   overlay_text = read_text(overlay_file)
   overlay = read_listing(overlay_file, overlay_text)
 
-  renumbered = tree.walk(overlay.tree, base.tree.highest_handle())
-    else fail Failure { problem: :rejected, message: why_rejected(base, overlay) }
-  print(overlay.text_with(renumbered))
+  outcome = renumbering.renumber(base.tree, overlay.tree, fast)
+  if outcome.overlay is some(renumbered) { print(overlay.text_with(renumbered)) }
+
+  if not outcome.routines_agree {
+    consequence = if outcome.overlay is none {
+      why_rejected(base, overlay)
+    } else {
+      "the output is the plain walk's"
+    }
+
+    fail Failure {
+      problem: :disagreement,
+      message: "the routines disagree, so the table-driven one is refused, and {consequence}",
+    }
+  }
+
+  if outcome.overlay is none {
+    fail Failure { problem: :rejected, message: why_rejected(base, overlay) }
+  }
 }
 
 fn why_rejected(base: Listing, overlay: Listing) -> Text {
@@ -54,11 +72,11 @@ fn why_rejected(base: Listing, overlay: Listing) -> Text {
     + "0x{base_highest.hex(1)}, is above the largest valid handle, 0x{max_handle.hex(1)}"
 }
 
-fn main() -> u8 {
+fn run(fast: fn(take Tree, u32) -> Tree?) -> u8 {
   command = cli.read<Command>("phandles") catch e { return cli.report(e) }
   {
     match command {
-      :renumber(base, overlay) => renumber(base, overlay)
+      :renumber(base, overlay) => renumber(base, overlay, fast)
     }
   } catch e {
     return io.report(e.problem.exit_code, "phandles: {system.unquoted_line(e.message)}")
@@ -66,3 +84,5 @@ fn main() -> u8 {
 
   0
 }
+
+fn main() -> u8 { run(tree.remap) }

@@ -17,10 +17,18 @@ const sample_renumbered = """
 
   """
 
-fn with_tool(scene: fn()) {
+const sample_rejection = "the overlay is rejected: its handle 0x2 plus the base's highest, "
+  + "0xfffffffd, is above the largest valid handle, 0xfffffffe"
+
+fn with_tool(scene: fn()) { with_program(main, scene) }
+
+fn with_program(program: concurrent fn() -> u8, scene: fn()) {
   files = [("base", sample_base), ("overlay", sample_overlay)]
-  scenarios.run(main, autostart: false, files: files, scene)
+  scenarios.run(program, autostart: false, files: files, scene)
 }
+
+// The tool, with a fast routine that never moves anything.
+fn main_with_idle_remap() -> u8 { run((take overlay, _) => overlay) }
 
 fn failure(exit_code: u8, message: Str) -> CommandResult {
   CommandResult { exit_code, stderr: "phandles: {message}\n" }
@@ -37,11 +45,19 @@ test "renumber prints the new overlay, and changes neither file" with scenarios 
 test "an overlay that doesn't fit is rejected, and none of it is printed" with scenarios {
   with_tool(() => {
     write_file("base", "/\nphandle = 0xfffffffd")
-    expect run_command("renumber base overlay") == failure(
-      1,
-      "the overlay is rejected: its handle 0x2 plus the base's highest, 0xfffffffd, "
-        + "is above the largest valid handle, 0xfffffffe",
-    )
+    expect run_command("renumber base overlay") == failure(1, sample_rejection)
+  })
+}
+
+test "if the routines disagree, renumber goes by the walk, and says so" with scenarios {
+  with_program(main_with_idle_remap, () => {
+    refusal = "the routines disagree, so the table-driven one is refused"
+    warned = failure(4, "{refusal}, and the output is the plain walk's")
+    expect run_command("renumber base overlay")
+      == CommandResult { ..warned, stdout: sample_renumbered }
+
+    write_file("base", "/\nphandle = 0xfffffffd")
+    expect run_command("renumber base overlay") == failure(4, "{refusal}, and {sample_rejection}")
   })
 }
 
