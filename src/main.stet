@@ -2,6 +2,8 @@
 import cli
 import io
 import system
+import ./benchmark
+import ./generator { NodeCount }
 import ./listing { Listing }
 import ./renumbering
 import ./tree { Tree, max_handle }
@@ -10,8 +12,19 @@ import ./tree { Tree, max_handle }
 type Command =
   // print OVERLAY with its handles moved above BASE's
   | renumber(base: cli.File, overlay: cli.File)
+  // time the plain walk against the table-driven remap, on generated trees
+  | bench(BenchOptions)
+
+data BenchOptions {
+  // nodes in each tree, by default 1000, 5000 and 20000
+  nodes: List<NodeCount>,
+  seed: u64 = 1,  // chooses the trees
+}
 
 Command is cli.Cli
+BenchOptions is cli.Cli
+
+const default_node_counts: List<NodeCount> = [1000, 5000, 20_000]
 
 table Problem  | exit_code: u8 {
   rejected     | 1
@@ -54,10 +67,7 @@ fn renumber(base_file: cli.File, overlay_file: cli.File, fast: fn(take Tree, u32
       "the output is the plain walk's"
     }
 
-    fail Failure {
-      problem: :disagreement,
-      message: "the routines disagree, so the table-driven one is refused, and {consequence}",
-    }
+    fail disagreement(consequence)
   }
 
   if outcome.overlay is none {
@@ -72,11 +82,31 @@ fn why_rejected(base: Listing, overlay: Listing) -> Text {
     + "0x{base_highest.hex(1)}, is above the largest valid handle, 0x{max_handle.hex(1)}"
 }
 
+fn bench(options: BenchOptions, fast: fn(take Tree, u32) -> Tree?) {
+  node_counts = if options.nodes.is_empty() { default_node_counts } else { options.nodes }
+  for at, node_count in node_counts {
+    report = benchmark.run(node_count, options.seed, fast) catch _ {
+      fail disagreement("isn't timed with --nodes {node_count} --seed {options.seed}")
+    }
+
+    if at > 0 { print("\n") }
+    print(report)
+  }
+}
+
+fn disagreement(consequence: Str) -> Failure {
+  Failure {
+    problem: :disagreement,
+    message: "the routines disagree, so the table-driven one is refused, and {consequence}",
+  }
+}
+
 fn run(fast: fn(take Tree, u32) -> Tree?) -> u8 {
   command = cli.read<Command>("phandles") catch e { return cli.report(e) }
   {
     match command {
       :renumber(base, overlay) => renumber(base, overlay, fast)
+      :bench(options) => bench(options, fast)
     }
   } catch e {
     return io.report(e.problem.exit_code, "phandles: {system.unquoted_line(e.message)}")

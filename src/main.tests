@@ -20,6 +20,8 @@ const sample_renumbered = """
 const sample_rejection = "the overlay is rejected: its handle 0x2 plus the base's highest, "
   + "0xfffffffd, is above the largest valid handle, 0xfffffffe"
 
+const refusal = "the routines disagree, so the table-driven one is refused"
+
 fn with_tool(scene: fn()) { with_program(main, scene) }
 
 fn with_program(program: concurrent fn() -> u8, scene: fn()) {
@@ -51,7 +53,6 @@ test "an overlay that doesn't fit is rejected, and none of it is printed" with s
 
 test "if the routines disagree, renumber goes by the walk, and says so" with scenarios {
   with_program(main_with_idle_remap, () => {
-    refusal = "the routines disagree, so the table-driven one is refused"
     warned = failure(4, "{refusal}, and the output is the plain walk's")
     expect run_command("renumber base overlay")
       == CommandResult { ..warned, stdout: sample_renumbered }
@@ -110,6 +111,28 @@ test "renumber matches a simple model" (nodes: List<ModelNode>, distance: u8, is
     } else {
       expect outcome.exit_code == 1 and outcome.stdout == ""
     }
+  })
+}
+
+test "bench reports on each size that it's given" with scenarios {
+  with_tool(() => {
+    outcome = run_command("bench --nodes 1 --nodes 10 --seed 7")
+    expect outcome.exit_code == 0 and outcome.stderr == ""
+    expect outcome.stdout.lines().filter(line => line.contains("agree"))
+      == ["1 node: the routines agree on 8 overlays", "10 nodes: the routines agree on 8 overlays"]
+  })
+}
+
+test "bench refuses a size whose handles might not fit" with scenarios {
+  with_tool(() => {
+    expect run_command("bench --nodes {each(0, 0x8000_0000)}").exit_code == 2
+  })
+}
+
+test "if the routines disagree, bench gives no times" with scenarios {
+  with_program(main_with_idle_remap, () => {
+    expect run_command("bench --nodes 10")
+      == failure(4, "{refusal}, and isn't timed with --nodes 10 --seed 1")
   })
 }
 

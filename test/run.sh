@@ -51,5 +51,9 @@ if [ -w /dev/full ]; then
   expect_text err 'the output is incomplete'
 fi
 
+expect_exit 0 "$PROGRAM" bench
+expect_text out '20,000 nodes: the routines agree on 8 overlays'
+test "$(grep -c '^table .* [nmu]s ' out)" = 3
+
 expect_exit 0 "$PROGRAM" --help
 expect_text out usage
