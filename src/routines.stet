@@ -18,15 +18,28 @@ pub fn walk(take overlay: Tree, base_highest: u32) -> Tree? {
 // The table-driven routine, which goes straight to the cells in the relocation table, and never
 // looks at the others or at a role.
 pub fn remap(take overlay: Tree, base_highest: u32) -> Tree? {
-  tested claim same as walk
+  claim same as walk
 
   Tree { cells: old_cells, roles, relocations } = take overlay
   var cells = old_cells
   highest_that_fits = max_handle - Int(base_highest)
-  for at in relocations {
+  spec var passed = 0  // how many cells the walk has been through by now
+  for entry, at in relocations {
+    invariant passed == if entry == 0 { 0 } else { relocations[entry - 1] + 1 }
+    invariant cells == walk.after(passed).cells
+
+    // Between two entries, the walk meets only numbers, and changes nothing.
+    prove every i in passed..at { roles[i] is :number }
+    prove every i in passed..at + 1 { walk.after(i).cells == cells }
+
     if cells[at] > highest_that_fits { return none }
     cells[at] += base_highest
+    spec passed = at + 1
   }
+
+  // The same goes for what follows the last entry.
+  prove every i in passed..cells.size { roles[i] is :number }
+  prove every i in passed..cells.size + 1 { walk.after(i).cells == cells }
 
   Tree { cells, roles, relocations }
 }
