@@ -1,15 +1,32 @@
 part of tree
 
+pub spec fn fits(overlay: Tree, shift: Int) -> Bool {
+  every at, role in overlay.roles {
+    if role is :handle { overlay.cells[at] + shift < 0xffff_ffff }
+  }
+}
+
+pub spec fn is_shifted(before: Tree, after: Tree, shift: Int) -> Bool {
+  after.roles == before.roles and every at, role in before.roles {
+    after.cells[at] == before.cells[at] + if role is :number { 0 } else { shift }
+  }
+}
+
 // The plain routine, which visits every cell, and shifts each handle and fixup as it meets it.
 // Returns none if one would pass the largest valid handle.
 pub fn walk(take overlay: Tree, base_highest: u32) -> Tree? {
+  claim (result is not none) == fits(old overlay, base_highest)
+  claim if result is some(moved) { is_shifted(old overlay, moved, base_highest) }
+  claim never panics
+  claim terminates
+
   Tree { cells: old_cells, roles, relocations } = take overlay
   var cells = old_cells
   for at, role in roles {
     if role is :number { continue }
-    moved = Int(cells[at]) + base_highest
-    if moved > max_handle { return none }
-    cells[at] = u32(moved)
+    shifted = Int(cells[at]) + base_highest
+    if shifted > max_handle { return none }
+    cells[at] = u32(shifted)
   }
 
   Tree { cells, roles, relocations }
