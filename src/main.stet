@@ -8,6 +8,9 @@ import ./listing { Listing }
 import ./renumbering
 import ./tree { Tree, max_handle }
 
+// No file is ever written, so the base's handles can't change.
+claim never uses files except [files.read]
+
 // Moves a hardware description overlay's handles above those of its base tree.
 type Command =
   // print OVERLAY with its handles moved above BASE's

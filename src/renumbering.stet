@@ -8,7 +8,7 @@ pub data Outcome {
 
 // `fast` is tree.remap. It's a parameter so that tests can pass a faulty one.
 pub fn renumber(base: Tree, overlay: Tree, fast: fn(take Tree, u32) -> Tree?) -> Outcome {
-  // Whatever `fast` returns, the overlay is shifted if it fits, and rejected if it doesn't.
+  // The overlay is shifted if it fits, and rejected if it doesn't.
   claim (result.overlay is not none) == tree.fits(overlay, base.highest_handle())
   claim if result.overlay is some(moved) { tree.is_shifted(overlay, moved, base.highest_handle()) }
 
