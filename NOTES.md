@@ -13,3 +13,15 @@
 4. Every local fixup points at the same node afterward as it did before.
 5. Nothing in the overlay changes but its handles and local fixups.
 6. Handles inside the base are never changed.
+
+## Other rules
+- The base and the overlay are held to the same format. The first mistake that's found is reported as `FILE:LINE:COLUMN`.
+- A listing is malformed if it lists a node twice, gives two nodes one handle, or has a fixup that points at none of its own handles.
+- `linux,phandle` means the same as `phandle`. A node may give its handle more than once, but only with the same number.
+- Indentation means nothing, and a node's parent needn't be listed. Lines end in LF or CR LF.
+- A comment that follows a path or a number needs a blank before its `//`.
+- A decimal number with leading zeros is still decimal. When it's renumbered it loses them, while one in hex keeps its width and is written in lower case.
+- A base with no handles counts as having a highest handle of 0, so the overlay comes out unchanged.
+- A plain number that refers to the base isn't checked against the base.
+- Before `bench` times anything, it also compares the routines with a base that leaves just enough room for each overlay, and with one that leaves too little.
+- `bench --nodes` goes up to 2,147,483,647, so that the generated handles always fit. Memory runs out well before that, at about 1 GB for each million nodes.
