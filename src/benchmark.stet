@@ -4,6 +4,7 @@ import extra/timing
 import ./generator { NodeCount }
 import ./listing
 import ./renumbering
+import ./section { Section }
 import ./tree { Tree, max_handle }
 
 // With just one, the processor would learn its branches by heart.
@@ -12,19 +13,19 @@ const trees_per_size = 8
 pub type Disagreement {}
 
 // Returns a report to print. `fast` is only timed once it has agreed with the walk on every tree.
-pub fn run(node_count: NodeCount, seed: u64, fast: fn(take Tree, u32) -> Tree?) -> Text {
-  var rng = random.new(seed), jobs = List<(Tree, u32)>()
+pub fn run(node_count: NodeCount, seed: u64, fast: fn(take Section, u32) -> Section?) -> Text {
+  var rng = random.new(seed), jobs = List<(Section, u32)>()
   for _ in 0..trees_per_size {
-    base = generate_tree(edit rng, node_count)
-    overlay = generate_tree(edit rng, node_count)
-    if not routines_agree(base, overlay, fast) { fail Disagreement {} }
-    jobs.push((overlay, base.highest_handle()))
+    base_highest = generate_tree(edit rng, node_count).highest_handle()
+    overlay = Section.of_tree(generate_tree(edit rng, node_count))
+    if not routines_agree(base_highest, overlay, fast) { fail Disagreement {} }
+    jobs.push((overlay, base_highest))
   }
 
   // Both routines use up their overlay, so each call gets a copy, which isn't timed.
   inputs = timing.inputs_with_size(jobs, "nodes", _ => node_count)
   report = timing.run((edit bench) => {
-    bench.time_with_setup("walk", inputs, job => job, (take job) => tree.walk(take job.0, job.1))
+    bench.time_with_setup("walk", inputs, job => job, (take job) => section.walk(take job.0, job.1))
     bench.time_with_setup("table", inputs, job => job, (take job) => fast(take job.0, job.1))
   })
 
@@ -40,13 +41,13 @@ fn generate_tree(edit rng: random.Rng, node_count: NodeCount) -> Tree {
 
 // Generated handles are far from the limit, so this also tries a base that leaves just enough room
 // for the overlay, and one that leaves too little.
-fn routines_agree(base: Tree, overlay: Tree, fast: fn(take Tree, u32) -> Tree?) -> Bool {
-  room = max_handle - overlay.highest_handle()
-  [base, base_with_handle(room), base_with_handle(room + 1)].all(
-    each_base => renumbering.renumber(each_base, overlay, fast).routines_agree
+fn routines_agree(
+  base_highest: u32,
+  overlay: Section,
+  fast: fn(take Section, u32) -> Section?,
+) -> Bool {
+  room = max_handle - overlay.highest
+  [base_highest, room, room + 1].all(
+    highest => renumbering.renumber(highest, overlay, fast).routines_agree
   )
-}
-
-fn base_with_handle(handle: u32) -> Tree {
-  Tree([handle], [:handle]) catch _ { panic("a generated overlay has handles, and leaves room") }
 }

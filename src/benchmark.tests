@@ -1,5 +1,5 @@
 test "both routines are timed" {
-  report = run(each(1, 50), 1, tree.remap)
+  report = run(each(1, 50), 1, section.remap)
   expect report.ends_with("\n")
 
   lines = report.lines()
@@ -10,13 +10,13 @@ test "both routines are timed" {
 test "a fast routine that's wrong only at the limit is refused" {
   // The first rejects an overlay that just fits, and the second accepts one that just doesn't.
   expect run(50, 1, (take overlay, shift) => {
-    is_at_limit = Int(overlay.highest_handle()) + shift == max_handle
-    if is_at_limit { none } else { tree.walk(overlay, shift) }
+    is_at_limit = Int(overlay.highest) + shift == max_handle
+    if is_at_limit { none } else { section.walk(overlay, shift) }
   }) fails Disagreement {}
 
   expect run(
     50,
     1,
-    (take overlay, shift) => tree.walk(overlay, shift) else overlay,
+    (take overlay, shift) => section.walk(overlay, shift) else overlay,
   ) fails Disagreement {}
 }

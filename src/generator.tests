@@ -23,5 +23,5 @@ test "the seed decides the listing" {
 test "a node has about 10 cells, of which about 1.5 have to move" {
   found = format.read(generated(1, 1000)).tree
   expect 9800 <= found.cells.size <= 10_200
-  expect 1400 <= found.relocations.size <= 1600
+  expect 1400 <= found.roles.count(role => role is not :number) <= 1600
 }

@@ -7,6 +7,7 @@
 //     clocks = &1 0x20            // a local fixup, and a number
 //     dma-coherent
 import scan
+import ./section { Section }
 import ./tree { Role, Tree }
 
 const blanks = ascii_set(" \t\r")
@@ -33,12 +34,14 @@ pub fn read(text: Str) -> Listing fails scan.ParseError {
 
 // Returns the listing's text with the numbers of `renumbered`, which has to have come from its
 // tree. Only numbers that differ are rewritten, so that a diff shows just those.
-pub fn Listing.text_with(self, renumbered: Tree) -> Text {
-  require renumbered.cells.size == @spans.size
+pub fn Listing.text_with(self, renumbered: Section) -> Text {
+  require renumbered.roles == @tree.roles
 
-  var output = "", copied: Size = 0
+  var output = "", copied: Size = 0, moved: Size = 0
   for at, span in @spans {
-    cell = renumbered.cells[at]
+    if @tree.roles[at] is :number { continue }
+    cell = renumbered.table[moved]
+    moved += 1
     if cell == @tree.cells[at] { continue }
     output.add(@text[copied..span.start])
     output.add(spelled_like(@text[span.start..span.end], cell))

@@ -65,7 +65,8 @@ test "a bad handle or fixup is reported where it's written" {
 
 fn shifted(text: Str, base_highest: u32) -> Text {
   overlay = read(text)
-  overlay.text_with(tree.walk(overlay.tree, base_highest) else panic("the overlay should fit"))
+  moved = section.walk(Section.of_tree(overlay.tree), base_highest)
+  overlay.text_with(moved else panic("the overlay should fit"))
 }
 
 test "rewriting changes only the numbers that moved" {
@@ -91,5 +92,9 @@ test "damaged input is refused, or else rewritten so that it reads back" (
   if new_byte is some(byte) { input[at] = byte } else { input.truncate(at) }
   text = input.utf8_lossy()
   overlay = read(text) catch _ { return }
-  expect tree.walk(overlay.tree, 99) == read(shifted(text, 99)).tree
+  reread = read(shifted(text, 99)).tree
+  expect reread.roles == overlay.tree.roles
+  for index, cell in overlay.tree.cells {
+    expect reread.cells[index] == cell + if reread.roles[index] is :number { 0 } else { 99 }
+  }
 }

@@ -6,7 +6,8 @@ import ./benchmark
 import ./generator { NodeCount }
 import ./listing { Listing }
 import ./renumbering
-import ./tree { Tree, max_handle }
+import ./section { Section }
+import ./tree { max_handle }
 
 // No file is ever written, so the base's handles can't change.
 claim never uses files except [files.read]
@@ -54,13 +55,13 @@ fn print(text: Str) {
   }
 }
 
-fn renumber(base_file: cli.File, overlay_file: cli.File, fast: fn(take Tree, u32) -> Tree?) {
+fn renumber(base_file: cli.File, overlay_file: cli.File, fast: fn(take Section, u32) -> Section?) {
   base_text = read_text(base_file)
   base = read_listing(base_file, base_text)
   overlay_text = read_text(overlay_file)
   overlay = read_listing(overlay_file, overlay_text)
 
-  outcome = renumbering.renumber(base.tree, overlay.tree, fast)
+  outcome = renumbering.renumber(base.tree.highest_handle(), Section.of_tree(overlay.tree), fast)
   if outcome.overlay is some(renumbered) { print(overlay.text_with(renumbered)) }
 
   if not outcome.routines_agree {
@@ -85,7 +86,7 @@ fn why_rejected(base: Listing, overlay: Listing) -> Text {
     + "0x{base_highest.hex(1)}, is above the largest valid handle, 0x{max_handle.hex(1)}"
 }
 
-fn bench(options: BenchOptions, fast: fn(take Tree, u32) -> Tree?) {
+fn bench(options: BenchOptions, fast: fn(take Section, u32) -> Section?) {
   node_counts = if options.nodes.is_empty() { default_node_counts } else { options.nodes }
   for at, node_count in node_counts {
     report = benchmark.run(node_count, options.seed, fast) catch _ {
@@ -104,7 +105,7 @@ fn disagreement(consequence: Str) -> Failure {
   }
 }
 
-fn run(fast: fn(take Tree, u32) -> Tree?) -> u8 {
+fn run(fast: fn(take Section, u32) -> Section?) -> u8 {
   command = cli.read<Command>("phandles") catch e { return cli.report(e) }
   {
     match command {
@@ -118,4 +119,4 @@ fn run(fast: fn(take Tree, u32) -> Tree?) -> u8 {
   0
 }
 
-fn main() -> u8 { run(tree.remap) }
+fn main() -> u8 { run(section.remap) }

@@ -1,8 +1,6 @@
 // A hardware description tree, reduced to what renumbering needs. As in a devicetree blob, the
 // numbers in all of its properties lie end to end, node after node. Each is called a cell.
 
-part routines
-
 // In a devicetree, 0 and 0xffffffff both mean "no handle".
 pub const max_handle = 0xffff_fffe
 
@@ -11,18 +9,9 @@ pub type Role =
   | handle  // the handle of the node that it's in
   | fixup   // a reference to a handle in this tree
 
-pub type Tree {
-  pub readonly cells: List<u32>,
-  pub readonly roles: List<Role>,
-  // The relocation table, which has the position of each handle and fixup, in order.
-  pub readonly relocations: List<Size>,
-}
+pub type Tree { pub readonly cells: List<u32>, pub readonly roles: List<Role> }
   claim @roles.size == @cells.size
   claim is_sound(@cells, @roles)
-  // The table leaves out nothing that has to move, and lists nothing else, and nothing twice.
-  claim every at in @relocations { at < @roles.size }
-  claim every at, role in @roles { @relocations.has(at) == (role is not :number) }
-  claim every i in 1..@relocations.size { @relocations[i - 1] < @relocations[i] }
 
 // Each handle is valid and belongs to one node, and each fixup points at one of them.
 spec fn is_sound(cells: [u32], roles: [Role]) -> Bool {
@@ -73,14 +62,11 @@ pub fn Tree.new(take cells: List<u32>, take roles: List<Role>) -> Tree {
   }
 
   // This needs a second pass, since a fixup may come before its handle.
-  var relocations = List<Size>()
   for at, role in roles {
-    if role is :number { continue }
     if role is :fixup and not handles.has(cells[at]) { fail BadCell { at, flaw: :dangling_fixup } }
-    relocations.push(at)
   }
 
-  Tree { cells, roles, relocations }
+  Tree { cells, roles }
 }
 
 // Returns 0 if no node has a handle.
