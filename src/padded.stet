@@ -27,3 +27,5 @@ pub inline fn Padded.load<E>(edit self, size: Size, fill: fn(edit [u8]) fails E)
 }
 
 pub fn Padded.text(self) -> [u8] { @bytes[margin..@end] }
+
+pub fn Padded.overwrite(edit self, at: Size, byte: u8) { @bytes[at] = byte }

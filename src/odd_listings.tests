@@ -1,0 +1,95 @@
+// Makes up listings that use every part of the format, for comparing the fast code with the plain.
+import random
+
+// Returns a valid listing. Its handles are close together or far apart, as the seed decides.
+pub fn valid(seed: u64, node_count: Size) -> Text {
+  var rng = random.new(seed)
+  spacing = pick_number(edit rng, [1, 1, 37, 100_003, 0x7fff_0000 / (node_count + 1)])
+  var handles = List.filled_by(node_count, n => n * spacing + 1 + rng.below(spacing))
+  rng.shuffle(edit handles)
+  handles.truncate(rng.below(node_count + 1))
+
+  var text = pick(edit rng, ["", "", "\n", " // first\n"])
+  for n in 0..node_count {
+    path = if n == 0 { "/" } else { "{"/bus@1".repeat(rng.below(4) * rng.below(6))}/n{n}" }
+    add_line(edit text, edit rng, path)
+    for _ in 0..rng.below(4) { add_line(edit text, edit rng, property(edit rng, handles)) }
+    if handles.get(n) is some(handle) {
+      for _ in 0..pick_number(edit rng, [1, 1, 1, 2, 3]) {
+        name = pick(edit rng, ["phandle", "linux,phandle"])
+        add_line(edit text, edit rng, "{name}{equals(edit rng)}{spelled(edit rng, handle)}")
+      }
+    }
+  }
+
+  if rng.below(4) == 0 { _ = text.pop() }
+  text
+}
+
+// Returns a listing with a slip or two in it, which may or may not spoil it.
+pub fn damaged(seed: u64, node_count: Size) -> List<u8> {
+  var rng = random.new(~seed), text = valid(seed, node_count).into_bytes()
+  for _ in 0..1 + rng.below(2) {
+    at = rng.below(text.size + 1)
+    slip = match rng.below(4) {
+      0 => [u8(rng.below(256))].list()
+      1 => concat(["\n", rng.choice(text.lines()) else "".bytes, "\n"])
+      else => pick(edit rng, slips).into_bytes()
+    }
+
+    text.replace_range(at, min(at + rng.below(2), text.size), slip)
+  }
+
+  text
+}
+
+const slips: List<Text> = ["", " ", "\n", "/", "//", "\"", "\\", "=", "&", "0", "9", "x", "f", "é"]
+
+const names: List<Text> = [
+  "reg", "#size-cells", "cpu-phandle", "x-linux,phandle", "phantom", "phandles", "0x1", "a,._+-@#?",
+]
+
+const strings: List<Text> = [`""`, `"a,b"`, `"\\"`, `"\"&1\n"`, `"// é"`, `"phandle = 0"`]
+const line_ends: List<Text> = ["", "", "", "\r", " \t", "\n", " // &1 /a", ` // 3" é\`, " ///"]
+
+const edge_numbers: List<Int> = [
+  0, 99_999_999, 100_000_000, 3_999_999_999, 4_000_000_000, 0xffff_ffff,
+]
+
+fn add_line(edit text: Text, edit rng: random.Rng, line: Str) {
+  text.add(pick(edit rng, ["", "", "  ", "\t", " ".repeat(70)]))
+  text.add("{line}{pick(edit rng, line_ends)}\n")
+}
+
+fn property(edit rng: random.Rng, handles: [Int]) -> Text {
+  var line = pick(edit rng, names)
+  if rng.below(8) == 0 { return line }
+
+  line.add(equals(edit rng))
+  for n in 0..pick_number(edit rng, [1, 1, 2, 3, 4, 30]) {
+    if n > 0 and (not line.ends_with("\"") or rng.below(2) == 0) { line.add(" ") }
+    line.add(match rng.below(4) {
+      0 => pick(edit rng, strings)
+      1 if not handles.is_empty() => "&{spelled(edit rng, pick_number(edit rng, handles))}"
+      2 => spelled(edit rng, pick_number(edit rng, edge_numbers))
+      else => spelled(edit rng, rng.below(1 << rng.below(33)))
+    })
+  }
+
+  line
+}
+
+fn equals(edit rng: random.Rng) -> Text { pick(edit rng, [" = ", " = ", "=", "\t=\r "]) }
+
+fn spelled(edit rng: random.Rng, number: Int) -> Text {
+  width = if rng.below(4) == 0 { 1 + rng.below(20) } else { 1 }
+  match rng.below(5) {
+    0 => "0x{number.hex(width).upper_ascii()}"
+    1 | 2 => "0x{number.hex(width)}"
+    else => number.zero_pad(width)
+  }
+}
+
+fn pick(edit rng: random.Rng, choices: [Text]) -> Text { choices[rng.below(choices.size)] }
+
+fn pick_number(edit rng: random.Rng, choices: [Int]) -> Int { choices[rng.below(choices.size)] }

@@ -1,0 +1,75 @@
+import ./listing
+import ./odd_listings
+import ./tree { Flaw, Tree }
+
+fn read_piece(text: [u8], edit hashes: List<u64>) -> Piece? {
+  var reader = Reader(0x1234_5678_9abc_def1), padded = Padded.of(text)
+  reader.read(edit padded, edit hashes)
+}
+
+fn section_in(text: [u8]) -> Section? {
+  var hashes = List<u64>()
+  read_piece(text, edit hashes)?.section
+}
+
+fn without_numbers(whole: Tree) -> Section {
+  Section(whole.roles.filter(role => role is not :number), Section.of_tree(whole).table)
+}
+
+test "a piece has the handles and fixups that the plain reader finds" (seed: u64, size: u8) {
+  text = odd_listings.valid(seed, size % 16)
+  expect section_in(text) == without_numbers(listing.read(text).tree)
+}
+
+test "a damaged piece is refused if the plain reader refuses one of its lines" (
+  seed: u64,
+  size: u8,
+) {
+  bytes = odd_listings.damaged(seed, size % 6)
+  found = section_in(bytes)
+  text = bytes.utf8() else {
+    expect found is none
+    return
+  }
+
+  plain = listing.read(text) catch e {
+    // A piece isn't checked for repeated nodes, at which the plain reader stops.
+    if e.message == "this node is already listed" { return }
+    expect (found is not none) == Flaw.all.any(flaw => flaw.message == e.message)
+    return
+  }
+
+  expect found == without_numbers(plain.tree)
+}
+
+test "a piece is refused for what the vector code leaves open" {
+  line = each(
+    "a = 4294967296",
+    "a = &0x0100000000",
+    "a = 99999999999999999999",
+    "phandle",
+    "phandle// 1",
+    "linux,phandle = &1",
+    `phandle = "1"`,
+    "phandle = 1 1",
+    `phandle = 1 ""`,
+    "phandle = 1\nlinux,phandle = 2",
+  )
+  expect section_in("/a\n{line}") is none
+  expect section_in("// /a\n\nb\n/c") is none
+}
+
+test "each byte of a path counts toward its hash, and nothing around it does" {
+  var text = "", count = 0
+  for size in 1..70 {
+    for at in 0..size {
+      text.add("/{"a".repeat(at)}b{"a".repeat(size - at - 1)}\n")
+      count += 1
+    }
+  }
+
+  var hashes = List<u64>(), others = List<u64>()
+  expect read_piece(text, edit hashes) is not none
+  expect read_piece(text.replace("\n", " // c\r\n\t"), edit others) is not none
+  expect Set.of(hashes).size == count and others == hashes
+}
