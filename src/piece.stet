@@ -178,3 +178,52 @@ fn gaps_between(positions: [Size]) -> List<u16> {
 
   gaps
 }
+
+// So much is copied before each number whether it's needed or not, which is enough for most gaps,
+// and cheaper than a branch on the gap's size.
+const eager_copy = 3 * 64
+
+// Writes the text that the piece was read from, with the numbers that its section has now. Returns
+// how many bytes of `output` that took.
+pub simd fn Piece.rewrite(self, text: Padded, edit output: List<u8>) -> Size {
+  simd512.enable()
+
+  // A number can grow from 1 digit to 10.
+  output.grow_to(text.text().size + 9 * @section.table.size + eager_copy, 0)
+  rewrite_into(edit output, text.bytes, text.end, @gaps, @section.table)
+}
+
+inline fn rewrite_into(
+  edit output: [u8],
+  bytes: [u8],
+  end: Size,
+  gaps: [u16],
+  table: [u32],
+) -> Size {
+  var at: Size = margin, copied: Size = margin, written: Size = 0, entry: Size = 0
+  for gap in gaps {
+    at += gap
+    if gap == long_gap { continue }
+
+    original = numerals.find(bytes, at)
+    size = original.digits - copied
+    from = bytes[copied..copied + eager_copy]
+    edit to = output[written..written + eager_copy]
+    for block in 0..eager_copy by 64 {
+      var row = [u8(0); 64]
+      for k in 0..64 { row[k] = from[block + k] }
+      for k in 0..64 { to[block + k] = row[k] }
+    }
+
+    if size > eager_copy {
+      output[written..written + size].copy_from(bytes[copied..original.digits])
+    }
+
+    written = numerals.write(edit output, written + size, table[entry], original)
+    copied = original.end
+    entry += 1
+  }
+
+  output[written..written + end - copied].copy_from(bytes[copied..end])
+  written + end - copied
+}

@@ -73,3 +73,24 @@ test "each byte of a path counts toward its hash, and nothing around it does" {
   expect read_piece(text.replace("\n", " // c\r\n\t"), edit others) is not none
   expect Set.of(hashes).size == count and others == hashes
 }
+
+fn expect_rewritten_as_plain(text: Str, shift: u32) {
+  plain = listing.read(text)
+  expected = plain.text_with(section.walk(Section.of_tree(plain.tree), shift) else panic("it fits"))
+
+  var hashes = List<u64>(), output = List<u8>()
+  found = read_piece(text, edit hashes) else panic("it's valid")
+  moved = Piece { ..found, section: section.remap(found.section, shift) else panic("it fits") }
+  size = moved.rewrite(Padded.of(text), edit output)
+  expect output[..size].utf8() == expected
+}
+
+test "a piece is rewritten as the plain code does it" (seed: u64, size: u8, shift: u32) {
+  expect_rewritten_as_plain(odd_listings.valid(seed, size % 16), 1 + shift % 0x7fff_ffff)
+}
+
+test "numbers may be far apart, or grow as much as they can" {
+  comment = "-".repeat(each(long_gap - 11, long_gap - 10, long_gap - 9, 2 * long_gap - 10))
+  expect_rewritten_as_plain("/\nphandle = 1 //{comment}\na = &1 &1", 9)
+  expect_rewritten_as_plain("/\nphandle=1\na={" &1".repeat(500)}", 0xffff_fffd)
+}
