@@ -1,0 +1,54 @@
+import ./listing
+import ./odd_listings
+
+// Returns what's printed, or none if the listing is malformed.
+fn renumbered(text: Str, shift: u32, seed: u64, piece_size: Size) -> Text? {
+  var overlay = try read(:memory(text), seed, piece_size)
+  if overlay.may_repeat_a_node { return none }
+  if not overlay.renumber(shift, section.remap).fits { return "rejected" }
+
+  printed = List.filled_by(overlay.pieces.size, n => overlay.text_of(n))
+  printed.flatten().into_text()
+}
+
+fn plainly_renumbered(text: Str, shift: u32) -> Text? {
+  plain = listing.read(text) catch _ { return none }
+  moved = section.walk(Section.of_tree(plain.tree), shift) else return "rejected"
+  plain.text_with(moved)
+}
+
+fn expect_same_as_plain(text: Str, seed: u64, shift: u32, piece_size: u8) {
+  // A generated seed is often 0.
+  hash_seed = seed *% 0x2545_f491_4f6c_dd1d +% 0x1234_5678_9abc_def1
+  for each_shift in [0, shift] {
+    expect renumbered(text, each_shift, hash_seed, 40 + 2 * Int(piece_size))
+      == plainly_renumbered(text, each_shift)
+  }
+}
+
+test "a listing is renumbered as the plain code does it, however it's cut" (
+  seed: u64,
+  size: u8,
+  shift: u32,
+  piece_size: u8,
+) {
+  expect_same_as_plain(odd_listings.valid(seed, size % 40), seed, shift, piece_size)
+}
+
+test "a damaged listing is refused exactly when the plain reader refuses it" (
+  seed: u64,
+  size: u8,
+  shift: u32,
+  piece_size: u8,
+) {
+  expect_same_as_plain(odd_listings.damaged(seed, size % 12).utf8_lossy(), seed, shift, piece_size)
+}
+
+test "a mistake is found when its two halves are in different batches" {
+  var text = ""
+  for n in 1..=200 { text.add("/n{n}\nphandle = {n}\nlink = &{201 - n}\n") }
+  expect renumbered(text, 0, 0x1234_5678_9abc_def1, 64) == text
+
+  ending = each("/n1", "/last\nphandle = 1", "/last\nlink = &201")
+  expect renumbered(text + ending, 0, 0x1234_5678_9abc_def1, 64) is none
+}
