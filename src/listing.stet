@@ -1,4 +1,5 @@
-// Reads and rewrites the listing format, which README.md describes:
+// The plain reader, which says where and why a listing is malformed. README.md describes the
+// format:
 //
 //   /soc/clock                    // a node
 //     phandle = 1                 // its handle
@@ -7,7 +8,6 @@
 //     clocks = &1 0x20            // a local fixup, and a number
 //     dma-coherent
 import scan
-import ./section { Section }
 import ./tree { Role, Tree }
 
 const blanks = ascii_set(" \t\r")
@@ -16,9 +16,9 @@ const string_stops = ascii_set("\"\\\n")
 const name_chars = ascii_set_where(c => c.is_letter() or c.is_digit() or ",._+-@#?".has(c))
 
 // Where a cell's number is in the text, without its `&`.
-data Span { start: Size, end: Size }
+pub data Span { start: Size, end: Size }
 
-pub type Listing { text: Str, pub readonly tree: Tree, spans: List<Span> }
+pub data Listing { tree: Tree, spans: List<Span> }
 
 pub fn read(text: Str) -> Listing fails scan.ParseError {
   var reader = Reader { input: scan.new(text) }
@@ -29,32 +29,7 @@ pub fn read(text: Str) -> Listing fails scan.ParseError {
     fail input.error_at(spans[bad.at].start, bad.flaw.message)
   }
 
-  Listing { text, tree: checked, spans }
-}
-
-// Returns the listing's text with the numbers of `renumbered`, which has to have come from its
-// tree. Only numbers that differ are rewritten, so that a diff shows just those.
-pub fn Listing.text_with(self, renumbered: Section) -> Text {
-  require renumbered.roles == @tree.roles
-
-  var output = "", copied: Size = 0, moved: Size = 0
-  for at, span in @spans {
-    if @tree.roles[at] is :number { continue }
-    cell = renumbered.table[moved]
-    moved += 1
-    if cell == @tree.cells[at] { continue }
-    output.add(@text[copied..span.start])
-    output.add(spelled_like(@text[span.start..span.end], cell))
-    copied = span.end
-  }
-
-  output.add(@text[copied..])
-  output
-}
-
-// A number in hex stays in hex, with at least as many digits.
-fn spelled_like(original: Str, cell: Int) -> Text {
-  if original.strip_prefix("0x") is some(digits) { "0x{cell.hex(digits.size)}" } else { "{cell}" }
+  Listing { tree: checked, spans }
 }
 
 type Reader {

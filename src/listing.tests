@@ -1,3 +1,5 @@
+import ./plain
+
 const every_feature = """
   // A comment, with phandle = 9 and &9 in it.
   /
@@ -64,9 +66,7 @@ test "a bad handle or fixup is reported where it's written" {
 }
 
 fn shifted(text: Str, base_highest: u32) -> Text {
-  overlay = read(text)
-  moved = section.walk(Section.of_tree(overlay.tree), base_highest)
-  overlay.text_with(moved else panic("the overlay should fit"))
+  plain.renumbered(text, base_highest) else panic("the overlay should fit")
 }
 
 test "rewriting changes only the numbers that moved" {

@@ -4,9 +4,9 @@ import io
 import system
 import ./benchmark
 import ./generator { NodeCount }
-import ./listing { Listing }
-import ./renumbering
+import ./listing
 import ./section { Section }
+import ./survey { Survey }
 import ./tree { max_handle }
 
 // No file is ever written, so the base's handles can't change.
@@ -39,54 +39,89 @@ table Problem  | exit_code: u8 {
 
 data Failure { problem: Problem, message: Text }
 
-fn read_text(file: cli.File) -> Text {
-  io.read_text(file.path()) catch e { fail Failure { problem: :bad_input, message: "{e}" } }
+// A file of up to this size is held in memory, since reading it twice would save little.
+const small_file_size = 1 << 20
+
+fn read_listing(file: cli.File) -> Survey {
+  seed = Random.bytes(8).load_le64(0)
+
+  // If a large file is unreadable, malformed or changing, reading it whole will say so, or succeed.
+  in_place = read_large_listing(file.path(), seed) catch _ { none }
+  if take in_place is some(found) { return found }
+  read_whole_listing(file, seed) catch io.Error(e) { fail unreadable(e) }
 }
 
-fn read_listing(file: cli.File, text: Str) -> Listing {
-  listing.read(text) catch e {
-    fail Failure { problem: :bad_input, message: "{file.text()}:{e.line}:{e.column}: {e.message}" }
+// Returns none unless this is a large file that's certainly valid, and can be read a second time.
+fn read_large_listing(path: Path, seed: u64) -> Survey? {
+  stat = try io.stat(path)
+  if stat.kind is not :file or stat.size <= small_file_size { return none }
+
+  // The output may be going to this very file.
+  if io.is_same_file(path, "/dev/stdout") catch _ { false } { return none }
+
+  found = try survey.read(:file(io.open(path), stat), seed)
+  if found.may_repeat_a_node { none } else { found }
+}
+
+fn read_whole_listing(file: cli.File, seed: u64) -> Survey {
+  text = Frozen.of(io.read_text(file.path()))
+  found = survey.read(:memory(text), seed)
+
+  // Only the plain reader can say which mistake comes first, and where it is.
+  if found?.may_repeat_a_node else true {
+    _ = listing.read(text.value) catch e {
+      fail Failure {
+        problem: :bad_input,
+        message: "{file.text()}:{e.line}:{e.column}: {e.message}",
+      }
+    }
   }
+
+  found else panic("the fast reader should accept whatever the plain one does")
 }
 
-fn print(text: Str) {
+fn unreadable(error: io.Error) -> Failure { Failure { problem: :bad_input, message: "{error}" } }
+
+fn print(text: [u8]) {
   io.with_stdout(add => add(text)) catch e {
     fail Failure { problem: :lost_output, message: "the output is incomplete: {e}" }
   }
 }
 
-fn renumber(base_file: cli.File, overlay_file: cli.File, fast: fn(take Section, u32) -> Section?) {
-  base_text = read_text(base_file)
-  base = read_listing(base_file, base_text)
-  overlay_text = read_text(overlay_file)
-  overlay = read_listing(overlay_file, overlay_text)
+fn renumber(
+  base_file: cli.File,
+  overlay_file: cli.File,
+  fast: pure fn(take Section, u32) -> Section?,
+) {
+  base_highest = read_listing(base_file).highest_handle
+  var overlay = read_listing(overlay_file)
 
-  outcome = renumbering.renumber(base.tree.highest_handle(), Section.of_tree(overlay.tree), fast)
-  if outcome.overlay is some(renumbered) { print(overlay.text_with(renumbered)) }
+  verdict = overlay.renumber(base_highest, fast)
+  if verdict.fits {
+    overlay.print(text => print(text)) catch io.Error(e) { fail unreadable(e) }
+  }
 
-  if not outcome.routines_agree {
-    consequence = if outcome.overlay is none {
-      why_rejected(base, overlay)
-    } else {
+  if not verdict.routines_agree {
+    consequence = if verdict.fits {
       "the output is the plain walk's"
+    } else {
+      why_rejected(base_highest, overlay.highest_handle)
     }
 
     fail disagreement(consequence)
   }
 
-  if outcome.overlay is none {
-    fail Failure { problem: :rejected, message: why_rejected(base, overlay) }
+  if not verdict.fits {
+    fail Failure { problem: :rejected, message: why_rejected(base_highest, overlay.highest_handle) }
   }
 }
 
-fn why_rejected(base: Listing, overlay: Listing) -> Text {
-  handle = Int(overlay.tree.highest_handle())
-  base_highest = Int(base.tree.highest_handle())
+fn why_rejected(base_highest: Int, handle: Int) -> Text {
   "the overlay is rejected: its handle 0x{handle.hex(1)} plus the base's highest, "
     + "0x{base_highest.hex(1)}, is above the largest valid handle, 0x{max_handle.hex(1)}"
 }
 
-fn bench(options: BenchOptions, fast: fn(take Section, u32) -> Section?) {
+fn bench(options: BenchOptions, fast: pure fn(take Section, u32) -> Section?) {
   node_counts = if options.nodes.is_empty() { default_node_counts } else { options.nodes }
   for at, node_count in node_counts {
     report = benchmark.run(node_count, options.seed, fast) catch _ {
@@ -105,7 +140,7 @@ fn disagreement(consequence: Str) -> Failure {
   }
 }
 
-fn run(fast: fn(take Section, u32) -> Section?) -> u8 {
+fn run(fast: pure fn(take Section, u32) -> Section?) -> u8 {
   command = cli.read<Command>("phandles") catch e { return cli.report(e) }
   {
     match command {

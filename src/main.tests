@@ -73,6 +73,17 @@ test "a missing or malformed listing is named, whichever it is" with scenarios {
   })
 }
 
+test "a listing that repeats a node, or isn't UTF-8, is refused" with scenarios {
+  with_tool(() => {
+    write_file("bad", "/a\n/b\n/a")
+    expect run_command("renumber base bad") == failure(2, "bad:3:1: this node is already listed")
+
+    write_file("bad", concat(["// ", [u8(0xff)]]))
+    outcome = run_command("renumber base bad")
+    expect outcome.exit_code == 2 and outcome.stderr.contains("UTF-8")
+  })
+}
+
 // A node for the model below. Its handle comes from its position, so that no two are the same.
 data ModelNode { has_handle: Bool, number: u32, target: u8 }
 

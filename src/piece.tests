@@ -1,5 +1,6 @@
 import ./listing
 import ./odd_listings
+import ./plain
 import ./tree { Flaw, Tree }
 
 fn read_piece(text: [u8], edit hashes: List<u64>) -> Piece? {
@@ -32,14 +33,14 @@ test "a damaged piece is refused if the plain reader refuses one of its lines" (
     return
   }
 
-  plain = listing.read(text) catch e {
+  whole = listing.read(text) catch e {
     // A piece isn't checked for repeated nodes, at which the plain reader stops.
     if e.message == "this node is already listed" { return }
     expect (found is not none) == Flaw.all.any(flaw => flaw.message == e.message)
     return
   }
 
-  expect found == without_numbers(plain.tree)
+  expect found == without_numbers(whole.tree)
 }
 
 test "a piece is refused for what the vector code leaves open" {
@@ -75,14 +76,11 @@ test "each byte of a path counts toward its hash, and nothing around it does" {
 }
 
 fn expect_rewritten_as_plain(text: Str, shift: u32) {
-  plain = listing.read(text)
-  expected = plain.text_with(section.walk(Section.of_tree(plain.tree), shift) else panic("it fits"))
-
   var hashes = List<u64>(), output = List<u8>()
   found = read_piece(text, edit hashes) else panic("it's valid")
   moved = Piece { ..found, section: section.remap(found.section, shift) else panic("it fits") }
   size = moved.rewrite(Padded.of(text), edit output)
-  expect output[..size].utf8() == expected
+  expect output[..size].utf8_lossy() == plain.renumbered(text, shift)
 }
 
 test "a piece is rewritten as the plain code does it" (seed: u64, size: u8, shift: u32) {

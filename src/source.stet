@@ -3,12 +3,12 @@ import io
 import ./padded { Padded }
 
 pub type Source =
-  | memory(Text)
+  | memory(Frozen<Text>)
   | file(io.File, io.Stat)  // with how it was when it was opened
 
 pub fn Source.size(self) -> Size {
   match self {
-    :memory(text) => text.size
+    :memory(text) => text.value.size
     :file(_, opened) => opened.size
   }
 }
@@ -21,7 +21,7 @@ pub fn Source.load(self, start: Size, end: Size, edit text: Padded) {
 
 fn Source.read(self, start: Size, edit room: [u8]) {
   match self {
-    :memory(text) => room.copy_from(text.bytes[start..start + room.size])
+    :memory(text) => room.copy_from(text.value.bytes[start..start + room.size])
     :file(file, _) => if file.read_at(start, edit room) < room.size { fail file.error(:changed) }
   }
 }

@@ -1,9 +1,9 @@
-import ./listing
 import ./odd_listings
+import ./plain
 
 // Returns what's printed, or none if the listing is malformed.
 fn renumbered(text: Str, shift: u32, seed: u64, piece_size: Size) -> Text? {
-  var overlay = try read(:memory(text), seed, piece_size)
+  var overlay = try read(:memory(Frozen.of(copy text)), seed, piece_size)
   if overlay.may_repeat_a_node { return none }
   if not overlay.renumber(shift, section.remap).fits { return "rejected" }
 
@@ -12,9 +12,8 @@ fn renumbered(text: Str, shift: u32, seed: u64, piece_size: Size) -> Text? {
 }
 
 fn plainly_renumbered(text: Str, shift: u32) -> Text? {
-  plain = listing.read(text) catch _ { return none }
-  moved = section.walk(Section.of_tree(plain.tree), shift) else return "rejected"
-  plain.text_with(moved)
+  found = plain.renumbered(text, shift) catch _ { return none }
+  found else "rejected"
 }
 
 fn expect_same_as_plain(text: Str, seed: u64, shift: u32, piece_size: u8) {

@@ -37,6 +37,33 @@ listing $nodes $base_highest > expected
 expect_exit 0 "$PROGRAM" renumber base overlay
 cmp expected out
 
+# A listing may come through a pipe, or be the file that the output goes to.
+cat overlay | "$PROGRAM" renumber base /dev/stdin | cmp expected -
+cp overlay in_place
+"$PROGRAM" renumber base in_place 1<> in_place
+cmp expected in_place
+
+# A mistake at the very end is reported like any other, and nothing is printed.
+expect_mistake() {
+  { cat overlay; printf "$1"; } > bad
+  expect_exit 2 "$PROGRAM" renumber base bad
+  expect_text err "$2"
+  test ! -s out
+}
+
+last_line=$((4 * nodes + 1))
+expect_mistake '/soc/device@1' "bad:$last_line:1: this node is already listed"
+expect_mistake "a = &$((nodes + 1))" "bad:$last_line:6: no node in this listing has the handle"
+expect_mistake 'a = 1;' "bad:$last_line:5: expected a number"
+expect_mistake '// \377' 'UTF-8'
+
+# A large overlay is read again as it's printed, so the tool stops if it has changed by then.
+cp overlay changing
+{ STET_CORES=2 "$PROGRAM" renumber base changing 2> err || echo $? > code; } |
+  { head -c 1; echo /new >> changing; cat; } > /dev/null
+expect_text code 2
+expect_text err changed
+
 # With one more node, it doesn't fit.
 listing $((nodes + 1)) 0 > too_large
 expect_exit 1 "$PROGRAM" renumber base too_large
