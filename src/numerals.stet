@@ -1,113 +1,166 @@
-// Reads and writes numbers 8 digits at a time, in a Padded text whose syntax has been checked.
+// Reads and writes a listing's numbers, a batch at a time, with one in each lane of a vector. The
+// text's syntax has to have been checked, and it has to go on for 16 bytes after a number's start.
 //
-// A listing may mix hex and decimal in any order, so the same instructions handle both. A branch
-// on the radix would often be mispredicted.
+// A listing may mix hex and decimal in any order, so the same instructions handle both.
+import cpu/simd512
+
+pub const batch_size = 128
 
 const each_byte: u64 = 0x0101_0101_0101_0101
 
-// Where a number's digits are.
-pub data Numeral { is_hex: Bool, digits: Size, end: Size }
-
-// `at` is the start of a number, after any &.
-pub inline fn find(bytes: [u8], at: Size) -> Numeral {
-  is_hex = bytes[at + 1] == 'x'
-  digits = at + 2 * Int(is_hex)
-
-  // A digit has one of these bits set, while a blank or a newline has neither.
-  word = bytes.load_le64(digits)
-  var end = digits + (~(word | (word >> 2)) & (0x10 * each_byte)).trailing_zeros() / 8
-  while bytes[end] >= '0' { end += 1 }
-  Numeral { is_hex, digits, end }
+// Where the number that starts at `start` ends. It starts after any &.
+pub fn end_of(bytes: [u8], start: Size) -> Size {
+  var end = start
+  while bytes[end] > ' ' { end += 1 }
+  end
 }
 
-// The number has to fit in 32 bits, so only its last 10 digits can be anything but zeros.
-pub inline fn value(bytes: [u8], at: Size) -> u32 {
-  Numeral { is_hex, digits, end } = find(bytes, at)
-  radix = 10 + 6 * u64(Int(is_hex))
-  if end - digits <= 8 {
-    return u32(value_of_digits(bytes, digits, end - digits, radix))
+// Returns none if the number doesn't fit in 32 bits.
+pub fn value_at(bytes: [u8], start: Size) -> u32? {
+  word = bytes[start..end_of(bytes, start)]
+  number = if word.strip_prefix("0x") is some(hex) {
+    hex.parse_digits(16)
+  } else {
+    word.parse_digits(10)
   }
 
-  start = max(digits, end - 10)
-  high = value_of_digits(bytes, start, end - 8 - start, radix)
-  u32(high * 100_000_000 + value_of_digits(bytes, end - 8, 8, radix))
+  u32.of(try number)
 }
 
-inline fn value_of_digits(bytes: [u8], at: Size, count: Int, radix: u64) -> u64 {
-  require 1 <= count <= 8, radix <= 16
+// The first 16 bytes of each number in a batch, as two words.
+pub type Numerals { firsts: [u64; batch_size], seconds: [u64; batch_size] }
 
-  // The shift drops what follows the digits, and leaves zeros before them.
-  word = bytes.load_le64(at) <<% (64 - 8 * count)
-  ones = (word & (0x0f * each_byte)) + 9 * ((word >> 6) & each_byte)
-  twos = (ones & 0x00ff_00ff_00ff_00ff) * radix + ((ones >> 8) & 0x00ff_00ff_00ff_00ff)
-  fours = (twos & 0x0000_ffff_0000_ffff) * (radix * radix) + ((twos >> 16) & 0x0000_ffff_0000_ffff)
-  (fours & 0xffff_ffff) * (radix * radix * radix * radix) + (fours >> 32)
+pub fn Numerals.new() -> Numerals {
+  Numerals { firsts: [0; batch_size], seconds: [0; batch_size] }
 }
 
-// Whether the number that ends at `end` fits in 32 bits.
-pub fn fits(bytes: [u8], end: Size) -> Bool {
-  var start = end
-  while bytes[start - 1].to_digit(16) is not none { start -= 1 }
-  radix = if bytes[start - 1] == 'x' { 16 } else { 10 }
-  bytes[start..end].parse_digits_max(radix, 0xffff_ffff) is not none
+pub inline fn Numerals.load(edit self, index: Int, numeral: [u8]) {
+  @firsts[index] = numeral.load_le64(0)
+  @seconds[index] = numeral.load_le64(8)
 }
 
-// What it takes to divide by a radix's powers, in each part of a word at once.
-data Radix {
-  base: u64,
-  square: u64,
-  fourth: u64,
-  inverse: u64,
-  square_inverse: u64,
-  fourth_inverse: u64,
+inline fn is_hex(first: u64) -> Bool { (first >> 8) & 0xff == u64('x') }
+
+// How many bits of a word come before its first blank or newline, which is 64 if it has none.
+inline fn bits_before_blank(word: u64) -> Int {
+  // A digit or an x has one of these bits set, while a blank or a newline has neither.
+  blanks = ~(word | (word >> 2)) & (0x10 * each_byte)
+  (~blanks & (blanks -% 1)).count_ones() & 0x78
 }
 
-fn radix_of(base: u64) -> Radix {
-  Radix {
-    base,
-    square: base.pow(2),
-    fourth: base.pow(4),
-    inverse: u64(1 << 10).ceil_div(base),
-    square_inverse: u64(1 << 20).ceil_div(base.pow(2)),
-    fourth_inverse: u64(1 << 40).ceil_div(base.pow(4)),
+// Reads the numbers that were loaded from `starts`, which have to fit in 32 bits.
+pub simd fn Numerals.read(self, bytes: [u8], starts: [Int], edit values: [u32]) {
+  require values.size == starts.size, starts.size <= batch_size
+
+  simd512.enable()
+  var too_long = 0
+  for index in 0..values.size {
+    first_bits = bits_before_blank(@firsts[index])
+    second_bits = if first_bits == 64 { bits_before_blank(@seconds[index]) } else { 0 }
+    too_long |= second_bits & 64
+
+    // These are the last 8 digits, and the 2 before those, with zeros for any that are missing.
+    hex = is_hex(@firsts[index])
+    first = if hex { @firsts[index] & ~0xffff } else { @firsts[index] }
+    spill = second_bits & 63
+    last =
+      ((first >> spill) <<% ((64 - first_bits) & 63)) | ((@seconds[index] <<% 1) <<% (63 - spill))
+    top = ((first <<% 1) <<% (63 - spill)) >> 48
+
+    ones = (last & (0x0f * each_byte)) + 9 * ((last >> 6) & each_byte)
+    twos = joined(ones, 8, 0x00ff_00ff_00ff_00ff, if hex { 16 } else { 10 })
+    fours = joined(twos, 16, 0x0000_ffff_0000_ffff, if hex { 256 } else { 100 })
+    eight = joined(fours, 32, 0xffff_ffff, if hex { 65_536 } else { 10_000 })
+
+    // This only wraps for a number that's too long, and is read again below.
+    values[index] = u32.wrap(eight + joined(top & 0x0f0f, 8, 0xff, 10) * 100_000_000)
+  }
+
+  // Only leading zeros can make a number 16 bytes long.
+  if too_long == 0 { return }
+  for index, start in starts {
+    values[index] = value_at(bytes, start) else panic("it should fit")
   }
 }
 
-const decimal_and_hex = [radix_of(10), radix_of(16)]
-
-// Writes a number's digits at `at`, in place of `original`'s, and returns where they end. A number
-// in hex keeps its width. Up to 8 bytes after them are spoiled.
-pub inline fn write(edit output: [u8], at: Size, number: u32, original: Numeral) -> Size {
-  width = max(1, (original.end - original.digits) * Int(original.is_hex))
-  radix = decimal_and_hex[Int(original.is_hex)]
-  if width > 8 {
-    output[at..at + width - 8].fill('0')
-    return write_digits(edit output, at + width - 8, number, 8, radix)
-  }
-
-  if (not original.is_hex) & (number >= 100_000_000) {
-    middle = write_digits(edit output, at, number / 100_000_000, 1, radix)
-    return write_digits(edit output, middle, number % 100_000_000, 8, radix)
-  }
-
-  write_digits(edit output, at, number, width, radix)
+// Joins each pair of a word's parts, of which the earlier is the more significant.
+inline fn joined(parts: u64, bits: Int, earlier: u64, scale: u64) -> u64 {
+  (parts & earlier) * scale + ((parts >> bits) & earlier)
 }
 
-// The number has up to 8 digits. It's split in halves, then quarters and then eighths, none of
-// which can overflow its part of the word.
-inline fn write_digits(edit output: [u8], at: Size, number: u32, width: Int, radix: Radix) -> Size {
-  require 1 <= width <= 8
+// For each number in a batch, the bytes from `starts` to `ends` give way to the first `sizes` bytes
+// of two words.
+pub data Replacements {
+  starts: [Int; batch_size] = [0; batch_size],
+  ends: [Int; batch_size] = [0; batch_size],
+  sizes: [Int; batch_size] = [0; batch_size],
+  firsts: [u64; batch_size] = [0; batch_size],
+  seconds: [u64; batch_size] = [0; batch_size],
+}
 
-  high_four = (u64(number) * radix.fourth_inverse) >> 40
-  fours = high_four | ((u64(number) - high_four * radix.fourth) << 32)
-  high_twos = ((fours * radix.square_inverse) >> 20) & 0x0000_00ff_0000_00ff
-  twos = high_twos | ((fours - high_twos * radix.square) << 16)
-  high_ones = ((twos * radix.inverse) >> 10) & 0x000f_000f_000f_000f
-  ones = high_ones | ((twos - high_ones * radix.base) << 8)
+// Spells `values` like the numbers that were loaded from `starts`. One in hex keeps its width.
+pub simd fn Numerals.replace(
+  self,
+  bytes: [u8],
+  starts: [Size],
+  values: [u32],
+  edit new: Replacements,
+) {
+  require values.size == starts.size, starts.size <= batch_size
 
-  letters = ((ones + 6 * each_byte) >> 4) & each_byte
-  word = ones + 0x30 * each_byte + letters * 39  // 39 takes what would follow '9' to 'a'.
-  dropped = min(ones.trailing_zeros() / 8, 8 - width)
-  output.store_le64(at, word >> (8 * dropped))
-  at + 8 - dropped
+  simd512.enable()
+  var too_long = 0, old_sizes: [Size; batch_size] = [0; batch_size]
+  for index in 0..starts.size {
+    first_bits = bits_before_blank(@firsts[index])
+    second_bits = if first_bits == 64 { bits_before_blank(@seconds[index]) } else { 0 }
+    too_long |= second_bits & 64
+    old_sizes[index] = (first_bits + second_bits) >> 3
+  }
+
+  if too_long != 0 {
+    for index, start in starts { old_sizes[index] = end_of(bytes, start) - start }
+  }
+
+  for index, start in starts {
+    // In hex, the 0x stays where it is, and so do any zeros before the last 8 digits.
+    hex = is_hex(@firsts[index])
+    end = start + old_sizes[index]
+    new.ends[index] = end
+    width = if hex { (old_sizes[index] - 2).clamp(1, 8) } else { 1 }
+    new.starts[index] = if hex { end - width } else { start }
+
+    top = if hex { 0 } else { values[index] / 100_000_000 }
+    digits = eight_digits(if hex { values[index] } else { values[index] % 100_000_000 }, hex)
+    zero_bits = (~digits & (digits -% 1)).count_ones() & 0x78
+    dropped_bits = if top > 0 { 0 } else { min(zero_bits, 64 - 8 * width) }
+    last = as_text(digits) >> (dropped_bits & 63)
+
+    top_bits = if top >= 10 { 16 } else if top > 0 { 8 } else { 0 }
+    top_text = (u64(top / 10) | (u64(top % 10) << 8) | 0x3030) >> (16 - top_bits)
+    new.firsts[index] = top_text | (last <<% top_bits)
+    new.seconds[index] = (last >> 1) >> (63 - top_bits)
+    new.sizes[index] = (top_bits + 64 - dropped_bits) >> 3
+  }
+}
+
+// Returns a digit in each byte. The number is split in halves, then quarters and then eighths. To
+// divide all the parts at once, it multiplies by a reciprocal that's exact enough for their range.
+// The product's whole part is the quotient, and its fraction gives the remainder.
+inline fn eight_digits(number: u32, hex: Bool) -> u64 {
+  high_four = if hex { number >> 16 } else { number / 10_000 }
+  low_four = if hex { number & 0xffff } else { number % 10_000 }
+  fours = u64(high_four) | (u64(low_four) << 32)
+
+  by_square = fours * if hex { 1 << 12 } else { 10_486 }
+  low_twos = (by_square & 0x000f_ffff_000f_ffff) * if hex { 256 } else { 100 }
+  twos = ((by_square >> 20) & 0x0000_00ff_0000_00ff) | ((low_twos >> 4) & 0x00ff_0000_00ff_0000)
+
+  by_radix = twos * if hex { 1 << 6 } else { 103 }
+  low_ones = (by_radix & 0x03ff_03ff_03ff_03ff) * if hex { 16 } else { 10 }
+  ((by_radix >> 10) & 0x000f_000f_000f_000f) | ((low_ones >> 2) & 0x0f00_0f00_0f00_0f00)
+}
+
+inline fn as_text(digits: u64) -> u64 {
+  letters = ((digits + 6 * each_byte) >> 4) & each_byte
+  digits + 0x30 * each_byte + letters * 39  // 39 takes what would follow '9' to 'a'.
 }

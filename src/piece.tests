@@ -76,11 +76,11 @@ test "each byte of a path counts toward its hash, and nothing around it does" {
 }
 
 fn expect_rewritten_as_plain(text: Str, shift: u32) {
-  var hashes = List<u64>(), output = List<u8>()
+  var hashes = List<u64>()
   found = read_piece(text, edit hashes) else panic("it's valid")
   moved = Piece { ..found, section: section.remap(found.section, shift) else panic("it fits") }
-  size = moved.rewrite(Padded.of(text), edit output)
-  expect output[..size].utf8_lossy() == plain.renumbered(text, shift)
+  output = moved.rewritten(text.size, (edit room) => room.copy_from(text))
+  expect output.utf8_lossy() == plain.renumbered(text, shift)
 }
 
 test "a piece is rewritten as the plain code does it" (seed: u64, size: u8, shift: u32) {

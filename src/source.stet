@@ -1,6 +1,5 @@
 // A listing's text, which is read a piece at a time.
 import io
-import ./padded { Padded }
 
 pub type Source =
   | memory(Frozen<Text>)
@@ -14,12 +13,12 @@ pub fn Source.size(self) -> Size {
 }
 
 // Fails if the file has changed, since what was learned of it earlier may no longer hold.
-pub fn Source.load(self, start: Size, end: Size, edit text: Padded) {
-  text.load(end - start, (edit room) => @read(start, edit room))
+pub fn Source.read(self, start: Size, edit room: [u8]) {
+  @peek(start, edit room)
   if self is :file(file, opened) and file.stat() != opened { fail file.error(:changed) }
 }
 
-fn Source.read(self, start: Size, edit room: [u8]) {
+fn Source.peek(self, start: Size, edit room: [u8]) {
   match self {
     :memory(text) => room.copy_from(text.value.bytes[start..start + room.size])
     :file(file, _) => if file.read_at(start, edit room) < room.size { fail file.error(:changed) }
@@ -37,7 +36,7 @@ pub fn Source.cuts(self, piece_size: Size) -> List<Size> {
   var cuts: List<Size> = [0], buffer = [u8(0); search_size]
   for start in piece_size..@size() by piece_size {
     edit window = buffer[..min(min(search_size, piece_size), @size() - start)]
-    @read(start, edit window)
+    @peek(start, edit window)
     if find_node_line(window) is some(at) { cuts.push(start + at) }
   }
 

@@ -59,7 +59,7 @@ fn read_batch(source: Source, cuts: [Size], seed: u64) -> Batch {
   var pieces = List<Piece>()
   var hashes = List<u64>()
   for n in 1..cuts.size {
-    source.load(cuts[n - 1], cuts[n], edit text)
+    text.load(cuts[n] - cuts[n - 1], (edit room) => source.read(cuts[n - 1], edit room))
     pieces.push(reader.read(edit text, edit hashes) else fail Malformed {})
   }
 
@@ -102,12 +102,13 @@ pub fn Survey.print<E: Copy>(self, print: concurrent fn([u8]) fails E) {
 }
 
 fn Survey.text_of(self, n: Size) -> List<u8> {
-  var text = Padded.of(""), output = List<u8>()
-  @source.load(@cuts[n], @cuts[n + 1], edit text)
+  size = @cuts[n + 1] - @cuts[n]
+  if @has_moved {
+    return @pieces[n].rewritten(size, (edit room) => @source.read(@cuts[n], edit room))
+  }
 
   // Even a number's leading zeros stay if it hasn't changed.
-  if not @has_moved { return copy text.text() }
-  size = @pieces[n].rewrite(text, edit output)
-  output.truncate(size)
-  output
+  var text = List.filled(size, u8(0))
+  @source.read(@cuts[n], edit text)
+  text
 }

@@ -38,49 +38,65 @@ pub fn Marks.add_fixup(edit self, at: Size) {
 }
 
 // These three replace what's in `positions` with the marks of one kind, in order.
-pub simd fn Marks.landmarks(self, edit positions: List<Size>) {
+pub simd fn Marks.landmarks(self, edit positions: List<Int>) {
   @list(edit positions, (findings, lane) => findings.landmarks[lane])
 }
 
-pub simd fn Marks.fixups(self, edit positions: List<Size>) {
+pub simd fn Marks.fixups(self, edit positions: List<Int>) {
   @list(edit positions, (findings, lane) => findings.fixups[lane])
 }
 
-pub simd fn Marks.long_numbers(self, edit positions: List<Size>) {
-  var any_mark = empty_row
-  for findings in @steps {
-    for lane in 0..lane_count { any_mark[lane] |= findings.long_numbers[lane] }
-  }
-
-  if any_mark == empty_row { return positions.clear() }
+pub simd fn Marks.long_numbers(self, edit positions: List<Int>) {
   @list(edit positions, (findings, lane) => findings.long_numbers[lane])
 }
 
-inline fn Marks.list(self, edit positions: List<Size>, set_in: fn(Findings, Lane) -> u64) {
-  var count: Size = 0, block_start: Size = margin
-  for lane in 0..lane_count {
-    for findings in @steps {
-      if count + block_size > positions.size { positions.grow_by(16 * block_size, 0) }
-
-      // Most blocks have up to two marks, and it's cheaper to store two than to ask how many.
-      set = set_in(findings, lane)
-      rest = masks.clear_first_set_bit(set)
-      positions[count] = block_start + masks.first_set_bit(set)
-      positions[count + 1] = block_start + masks.first_set_bit(rest)
-
-      var others = masks.clear_first_set_bit(rest), at = count + 2
-      while others != 0 {
-        positions[at] = block_start + masks.first_set_bit(others)
-        others = masks.clear_first_set_bit(others)
-        at += 1
-      }
-
-      count += set.count_ones()
-      block_start += block_size
-    }
+inline fn Marks.list(self, edit positions: List<Int>, set_in: fn(Findings, Lane) -> u64) {
+  simd512.enable()
+  var counts = empty_row
+  for findings in @steps {
+    for lane in 0..lane_count { counts[lane] += u64(set_in(findings, lane).count_ones()) }
   }
 
-  positions.truncate(count)
+  total = Int(counts.sum())
+  positions.grow_to(total + 2, 0)
+  var done = 0
+  for lane in 0..lane_count {
+    if counts[lane] == 0 { continue }
+    start = margin + lane * @steps.size * block_size
+    list_lane(edit positions[done..], @steps, start, findings => set_in(findings, lane))
+    done += Int(counts[lane])
+  }
+
+  positions.truncate(total)
+}
+
+// `positions` needs room for two more than there are.
+inline fn list_lane(
+  edit positions: [Int],
+  steps: [Findings],
+  start: Size,
+  set_in: fn(Findings) -> u64,
+) {
+  var count = 0
+  for step, findings in steps {
+    block_start = start + step * block_size
+
+    // Most blocks have up to two marks, and it's cheaper to store two than to ask how many.
+    set = set_in(findings)
+    var rest = masks.clear_first_set_bit(set)
+    positions[count + 1] = block_start + masks.first_set_bit(rest)
+    positions[count] = block_start + masks.first_set_bit(set)
+
+    rest = masks.clear_first_set_bit(rest)
+    var at = count + 2
+    while rest != 0 {
+      positions[at] = block_start + masks.first_set_bit(rest)
+      rest = masks.clear_first_set_bit(rest)
+      at += 1
+    }
+
+    count += set.count_ones()
+  }
 }
 
 // Every byte is in one of 16 classes. Those from 8 up can be in a name, and those from 12 up are

@@ -85,8 +85,8 @@ test "a line may be longer than a lane's stretch" {
 test "a listing has to be UTF-8" { expect not is_well_formed(concat(["// ", [u8(0xc3)]])) }
 
 // Returns the rest of the line after each mark.
-fn marked(text: Str, list: fn(Marks, edit List<Size>)) -> List<Text> {
-  var marks = Marks(), positions = List<Size>()
+fn marked(text: Str, list: fn(Marks, edit List<Int>)) -> List<Text> {
+  var marks = Marks(), positions = List<Int>()
   expect check(Padded.of(text), edit marks)
   list(marks, edit positions)
   positions.map(at => copy text[at - margin..].cut('\n').0)
