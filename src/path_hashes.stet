@@ -7,18 +7,23 @@ import parallel
 const group_bits = 8
 const group_count = 1 << group_bits
 
+// The hashes take more memory than anything else, so only 48 bits of each are kept, besides the
+// 8 that its group stands for.
+type Kept = [u16; 3]
+
 // Some of a listing's hashes. Group n is from starts[n] up to starts[n + 1].
-pub type PathHashes { hashes: List<u64>, starts: [Size; group_count + 1] }
+pub type PathHashes { hashes: List<Kept>, starts: [Size; group_count + 1] }
 
 pub fn PathHashes.new(unsorted: [u64]) -> PathHashes {
   var starts: [Size; group_count + 1] = [0; group_count + 1]
   for hash in unsorted { starts[group_of(hash) + 1] += 1 }
   for group in 0..group_count { starts[group + 1] += starts[group] }
 
-  var hashes = List.filled(unsorted.size, u64(0)), next = copy starts
+  var hashes = List.filled(unsorted.size, [u16(0); 3]), next = copy starts
   for hash in unsorted {
-    hashes[next[group_of(hash)]] = hash
-    next[group_of(hash)] += 1
+    edit at = next[group_of(hash)]
+    hashes[at] = [u16.wrap(hash), u16.wrap(hash >> 16), u16.wrap(hash >> 32)]
+    at += 1
   }
 
   PathHashes { hashes, starts }
@@ -26,7 +31,11 @@ pub fn PathHashes.new(unsorted: [u64]) -> PathHashes {
 
 fn group_of(hash: u64) -> Int { Int(hash >> (64 - group_bits)) }
 
-fn PathHashes.group(self, group: Size) -> [u64] { @hashes[@starts[group]..@starts[group + 1]] }
+fn PathHashes.group(self, group: Size) -> [Kept] { @hashes[@starts[group]..@starts[group + 1]] }
+
+fn PathHashes.prefetch(self, group: Size) {
+  for at in @starts[group]..@starts[group + 1] by 10 { @hashes.prefetch(at) }
+}
 
 // If this is false, no path is repeated. If it's true, one is, or two happen to share a hash.
 pub fn any_repeated(all: [PathHashes]) -> Bool {
@@ -45,7 +54,8 @@ fn any_repeated_in(all: [PathHashes], first_group: Size, end_group: Size) -> Boo
     slots.clear()
     slots.grow_to(1 << (4 * count).bit_width(), 0)
 
-    for some_hashes in all {
+    for at, some_hashes in all {
+      if all.get(at + 2) is some(later) { later.prefetch(group) }
       if not add_new(edit slots, some_hashes.group(group)) { return true }
     }
   }
@@ -54,11 +64,12 @@ fn any_repeated_in(all: [PathHashes], first_group: Size, end_group: Size) -> Boo
 }
 
 // Returns false if one of the hashes is already in the table.
-fn add_new(edit slots: [u64], hashes: [u64]) -> Bool {
+fn add_new(edit slots: [u64], hashes: [Kept]) -> Bool {
   mask = slots.size - 1
   for hash in hashes {
-    key = hash | (1 << 63)  // A group's hashes all share this bit, and 0 is an empty slot.
-    var at = Int(hash & u64(mask))
+    // The top bit keeps a key from being 0, which is an empty slot.
+    key = u64(hash[0]) | (u64(hash[1]) << 16) | (u64(hash[2]) << 32) | (1 << 63)
+    var at = Int(key & u64(mask))
     while slots[at] != 0 {
       if slots[at] == key { return false }
       at = (at + 1) & mask

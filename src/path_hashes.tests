@@ -1,4 +1,7 @@
-test "a repeated hash is found, in one batch or across two" (batches: List<List<u64>>, pick: u16) {
+const unused_bits: u64 = 0xff << 48
+
+test "a repeated hash is found, in one batch or across two" (drafts: List<List<u64>>, pick: u16) {
+  batches = drafts.map(batch => batch.map(hash => hash & ~unused_bits))
   all = batches.flatten()
   grouped = batches.map(batch => PathHashes(batch))
   expect any_repeated(grouped) == (Set.of(all).size < all.size)

@@ -57,15 +57,16 @@ pub fn Reader.read(edit self, edit text: Padded, edit path_hashes: List<u64>) ->
 }
 
 const blanks = ascii_set(" \t\r")
+const blanks_and_newline = ascii_set(" \t\r\n")
 
 // Whether no property comes before the first node.
 fn starts_with_node(text: [u8]) -> Bool {
-  for line in text.split('\n') {
-    rest = line[line.skip(0, blanks)..]
-    if not rest.is_empty() and not rest.starts_with("//") { return rest[0] == '/' }
+  var rest = text
+  loop {
+    rest = rest[rest.skip(0, blanks_and_newline)..]
+    if not rest.starts_with("//") { return rest.is_empty() or rest[0] == '/' }
+    rest = rest[rest.find_or_end('\n')..]
   }
-
-  true
 }
 
 // Whether the number that ends at `end` fits in 32 bits.
@@ -110,11 +111,9 @@ simd fn hash_paths(bytes: [u8], starts: [Int], seed: u64, edit hashes: [u64]) {
   }
 }
 
-const path_ends = ascii_set(" \t\r\n")
-
 fn hash_any_path(rest: [u8], seed: u64, key: u64) -> u64 {
   hint.no_inline()
-  size = rest.find_in_or_end(path_ends)
+  size = rest.find_in_or_end(blanks_and_newline)
   var state = seed, at = 0
   while size - at > 16 {
     state = absorb(state, rest, at, key)

@@ -22,7 +22,7 @@ pub type Survey {
   pieces: List<Piece>,
   pub readonly highest_handle: u32,  // as it was read, or 0 if there are none
   // If so, only the plain reader can tell. Different paths have the same hash for about one
-  // listing of 2 million nodes in 10 million.
+  // listing of 2 million nodes in 36,000.
   pub readonly may_repeat_a_node: Bool,
   has_moved: Bool = false,
 }
