@@ -2,7 +2,52 @@
 //
 // One table for millions of hashes wouldn't fit in a cache. So they're grouped by their top bits,
 // and each group gets a small table of its own.
+import hint
+import masks
 import parallel
+import cpu/simd512
+
+// Hashes the paths at `starts` in a Padded text. Each multiplication takes in 16 bytes, and most
+// paths take three, which overlap as needed.
+pub simd fn hash_all(bytes: [u8], starts: [Int], seed: u64, edit hashes: [u64]) {
+  require hashes.size == starts.size
+
+  simd512.enable()
+  key = seed *% 0x9e37_79b9_7f4a_7c15
+  for index, start in starts {
+    block = bytes[start..start + 64]
+    size = masks.first_set_bit(masks.bitmask_x64(k => block[k] <= ' '))
+    hashes[index] = if 16 <= size <= 48 {
+      first = absorb(seed, block, 0, key)
+      absorb(absorb(first, block, (size - 16) >> 1, key) ^ u64(size), block, size - 16, key)
+    } else {
+      hash_any_path(bytes[start..], seed, key)
+    }
+  }
+}
+
+const path_ends = ascii_set(" \t\r\n")
+
+fn hash_any_path(rest: [u8], seed: u64, key: u64) -> u64 {
+  hint.no_inline()
+  size = rest.find_in_or_end(path_ends)
+  var state = seed, at = 0
+  while size - at > 16 {
+    state = absorb(state, rest, at, key)
+    at += 16
+  }
+
+  middle = min(at + 8, size)
+  last =
+    mix(rest[at..middle].load_le64_padded() ^ key, rest[middle..size].load_le64_padded() ^ state)
+  mix(last ^ seed, key)
+}
+
+inline fn absorb(state: u64, bytes: [u8], at: Int, key: u64) -> u64 {
+  mix(bytes.load_le64(at) ^ key, bytes.load_le64(at + 8) ^ state)
+}
+
+inline fn mix(a: u64, b: u64) -> u64 { a.mul_high(b) ^ (a *% b) }
 
 const group_bits = 8
 const group_count = 1 << group_bits
