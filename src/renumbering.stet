@@ -13,12 +13,12 @@ pub fn renumber(
   fast: fn(take Section, u32) -> Section?,
 ) -> Outcome {
   // The overlay is shifted if it fits, and rejected if it doesn't.
-  tested claim (result.overlay is not none) == section.fits(overlay, base_highest)
-  tested claim if result.overlay is some(moved) { section.is_shifted(overlay, moved, base_highest) }
+  claim (result.overlay is not none) == section.fits(overlay, base_highest)
+  claim if result.overlay is some(moved) { section.is_shifted(overlay, moved, base_highest) }
 
   // These say what would break a board, without reference to how the numbers are chosen.
-  tested claim if result.overlay is some(moved) { is_clear_of_base(overlay, moved, base_highest) }
-  tested claim if result.overlay is some(moved) { keeps_fixup_targets(overlay, moved) }
+  claim if result.overlay is some(moved) { is_clear_of_base(overlay, moved, base_highest) }
+  claim if result.overlay is some(moved) { keeps_fixup_targets(overlay, moved) }
 
   walked = section.walk(overlay, base_highest)
   remapped = fast(overlay, base_highest)
@@ -38,6 +38,18 @@ spec fn keeps_fixup_targets(before: Section, after: Section) -> Bool {
   after.table.size == before.table.size and every one in 0..before.table.size {
     every other in 0..before.table.size {
       (after.table[one] == after.table[other]) == (before.table[one] == before.table[other])
+    }
+  }
+}
+
+// A fixup and its handle may be in different sections, which are renumbered separately.
+pub proof fn sections_stay_in_step(one: Section, other: Section, base_highest: u32) {
+  claim if section.walk(one, base_highest) is some(one_moved)
+      and section.walk(other, base_highest) is some(other_moved) {
+    every here, entry in one.table {
+      every there, other_entry in other.table {
+        (one_moved.table[here] == other_moved.table[there]) == (entry == other_entry)
+      }
     }
   }
 }

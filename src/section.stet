@@ -10,11 +10,12 @@ pub type Section {
   pub readonly table: List<u32>,
   pub readonly highest: u32,  // in the table, or 0 if that's empty
 } where table.all(entry => entry <= highest)
-  tested claim @table.size == @roles.count(role => role is not :number)
-  tested claim if @table.is_empty() { @highest == 0 } else { @table.has(@highest) }
+  claim @table.size == @roles.count(role => role is not :number)
+  claim if @table.is_empty() { @highest == 0 } else { @table.has(@highest) }
 
 pub simd fn Section.new(take roles: List<Role>, take table: List<u32>) -> Section {
   require table.size == roles.count(role => role is not :number)
+  claim result.roles == old roles and result.table == old table
 
   var highest = u32(0)
   for at, entry in table {
@@ -48,12 +49,20 @@ pub spec fn is_shifted(before: Section, after: Section, shift: Int) -> Bool {
 // The plain routine, which visits every cell, and shifts each handle and fixup as it meets it.
 // Returns none if one would pass the largest valid handle.
 pub fn walk(take overlay: Section, base_highest: u32) -> Section? {
-  tested claim (result is not none) == fits(old overlay, base_highest)
-  tested claim if result is some(moved) { is_shifted(old overlay, moved, base_highest) }
+  claim (result is not none) == fits(old overlay, base_highest)
+  claim if result is some(moved) { is_shifted(old overlay, moved, base_highest) }
+  claim never panics
+  claim terminates
 
   Section { roles, table: old_table, highest } = take overlay
   var table = old_table, met: Size = 0
-  for role in roles {
+  for at, role in roles {
+    invariant met == roles[..at].count(each => each is not :number)
+    invariant every i in 0..table.size {
+      table[i] == (old overlay).table[i] + if i < met { base_highest } else { 0 }
+    }
+
+    invariant every i in 0..met { table[i] <= max_handle }
     invariant every i in 0..table.size { table[i] <= Int(highest) + base_highest }
     invariant every i in met..table.size { table[i] <= highest }
 
@@ -70,7 +79,7 @@ pub fn walk(take overlay: Section, base_highest: u32) -> Section? {
 // The table-driven routine, which never looks at a role. If the table's highest entry fits, they
 // all do, so it shifts them in bulk.
 pub fn remap(take overlay: Section, base_highest: u32) -> Section? {
-  tested claim same as walk
+  claim same as walk
 
   if overlay.table.is_empty() { return overlay }
   if Int(overlay.highest) + base_highest > max_handle { return none }
@@ -85,6 +94,7 @@ pub fn remap(take overlay: Section, base_highest: u32) -> Section? {
 simd fn add_to_all(edit table: [u32], highest: u32, shift: u32) {
   require table.all(entry => entry <= highest), Int(highest) + shift <= max_handle
   claim table.all(entry => entry <= Int(highest) + shift)
+  claim every at, entry in table { entry == (old table)[at] + shift }
 
   simd512.enable()
   for at in 0..table.size {
