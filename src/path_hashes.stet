@@ -2,7 +2,6 @@
 //
 // One table for millions of hashes wouldn't fit in a cache. So they're grouped by their top bits,
 // and each group gets a small table of its own.
-import hint
 import masks
 import parallel
 import cpu/simd512
@@ -29,7 +28,6 @@ pub simd fn hash_all(bytes: [u8], starts: [Int], seed: u64, edit hashes: [u64]) 
 const path_ends = ascii_set(" \t\r\n")
 
 fn hash_any_path(rest: [u8], seed: u64, key: u64) -> u64 {
-  hint.no_inline()
   size = rest.find_in_or_end(path_ends)
   var state = seed, at = 0
   while size - at > 16 {

@@ -85,8 +85,6 @@ fn sort_landmarks(bytes: [u8], landmarks: [Int], edit paths: [Int], edit names: 
 
   var path_count = 0
   for index, at in landmarks {
-    invariant 0 <= path_count <= index
-
     paths[path_count] = at
     names[index - path_count] = index
     path_count += Int(bytes[at - 1] <= ' ')

@@ -18,11 +18,7 @@ pub simd fn Section.new(take roles: List<Role>, take table: List<u32>) -> Sectio
   claim result.roles == old roles and result.table == old table
 
   var highest = u32(0)
-  for at, entry in table {
-    invariant every i in 0..at { table[i] <= highest }
-
-    highest = max(highest, entry)
-  }
+  for entry in table { highest = max(highest, entry) }
 
   Section { roles, table, highest }
 }
@@ -63,8 +59,6 @@ pub fn walk(take overlay: Section, base_highest: u32) -> Section? {
     }
 
     invariant every i in 0..met { table[i] <= max_handle }
-    invariant every i in 0..table.size { table[i] <= Int(highest) + base_highest }
-    invariant every i in met..table.size { table[i] <= highest }
 
     if role is :number { continue }
     shifted = Int(table[met]) + base_highest
@@ -97,10 +91,5 @@ simd fn add_to_all(edit table: [u32], highest: u32, shift: u32) {
   claim every at, entry in table { entry == (old table)[at] + shift }
 
   simd512.enable()
-  for at in 0..table.size {
-    invariant every i in 0..at { table[i] <= Int(highest) + shift }
-    invariant every i in at..table.size { table[i] <= highest }
-
-    table[at] += shift
-  }
+  for at in 0..table.size { table[at] += shift }
 }
