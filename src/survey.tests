@@ -6,9 +6,11 @@ fn renumbered(text: Str, shift: u32, seed: u64, piece_size: Size) -> Text? {
   var overlay = try read(:memory(Frozen.of(copy text)), seed, piece_size)
   if overlay.may_repeat_a_node { return none }
   if not overlay.renumber(shift, section.remap).fits { return "rejected" }
+  text_of_all(overlay)
+}
 
-  printed = List.filled_by(overlay.pieces.size, n => overlay.text_of(n))
-  printed.flatten().into_text()
+fn text_of_all(overlay: Survey) -> Text? {
+  List.filled_by(overlay.pieces.size, n => overlay.text_of(n)).flatten().into_text()
 }
 
 fn plainly_renumbered(text: Str, shift: u32) -> Text? {
@@ -50,4 +52,18 @@ test "a mistake is found when its two halves are in different batches" {
 
   ending = each("/n1", "/last\nphandle = 1", "/last\nlink = &201")
   expect renumbered(text + ending, 0, 0x1234_5678_9abc_def1, 64) is none
+}
+
+test "one piece is enough for the routines to disagree, and the walk's numbers are then used" {
+  var text = ""
+  for n in 1..=50 { text.add("/n{n}\nphandle = {n}\n") }
+  var overlay = read(:memory(Frozen.of(text)), 0x1234_5678_9abc_def1, 64) else panic("it's valid")
+
+  skipped = u32(each(1, 25, 50))
+  verdict = overlay.renumber(7, (take part, shift) => {
+    if part.table.has(skipped) { part } else { section.remap(part, shift) }
+  })
+
+  expect verdict == Verdict { fits: true, routines_agree: false }
+  expect text_of_all(overlay) == plain.renumbered(text, 7)
 }
