@@ -3,7 +3,7 @@
 ## Open questions about the spec
 - **What is the largest valid handle?** The spec gives no number. It's taken to be 0xfffffffe, as in a devicetree, where 0 and 0xffffffff mean "no handle".
 - **Should gaps be closed to make an overlay fit?** The spec says that the walk shifts each handle, so every handle moves up by exactly the base's highest. An overlay with few but large handles can be rejected even though packing them would have made it fit.
-- **What is the table?** It's taken to be a relocation table, which lists the cells that hold a handle or a fixup. A table from old numbers to new ones would only be a slower way to add.
+- **What is the table?** It's taken to be a relocation table, which holds every handle and fixup end to end. A table from old numbers to new ones would only be a slower way to add.
 - **What follows a disagreement?** That run refuses the table-driven routine, and says so. Nothing is remembered, since every run compares the two again.
 
 ## Rules that must always hold
@@ -22,6 +22,7 @@
 - A comment that follows a path or a number needs a blank before its `//`.
 - A decimal number with leading zeros is still decimal. When it's renumbered it loses them, while one in hex keeps its width and is written in lower case.
 - A base with no handles counts as having a highest handle of 0, so the overlay comes out unchanged.
+- An overlay file of over 1 MiB is read once to check it, and again as it's printed. If its size or time changes in between, or during the printing, `renumber` stops with exit code 2, and its output may be incomplete. If the output is going to the overlay's own file, that's read whole first.
 - A plain number that refers to the base isn't checked against the base.
 - Before `bench` times anything, it also compares the routines with a base that leaves just enough room for each overlay, and with one that leaves too little.
-- `bench --nodes` goes up to 2,147,483,647, so that the generated handles always fit. Memory runs out well before that, at about 1 GB for each million nodes.
+- `bench --nodes` goes up to 2,147,483,647, so that the generated handles always fit. Memory runs out well before that, at about 650 MB for each million nodes.

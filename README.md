@@ -2,8 +2,8 @@
 
 Moves every handle in a hardware description overlay above the highest handle of its base tree, so that the two can be merged. It has two routines for that, and a benchmark that compares them.
 
-- The **plain walk** visits every number in the overlay, and shifts each handle and local fixup as it meets it.
-- The **table-driven remap** goes straight to them, by a relocation table that's filled in when the overlay is read.
+- The **plain walk** visits each of the overlay's numbers in turn, and shifts each handle and local fixup as it meets it.
+- The **table-driven remap** shifts them in bulk. As the overlay is read, its handles and fixups are put end to end in a relocation table, so the remap tests the highest and adds to them all.
 
 Both commands run both routines, and refuse the table-driven one if they disagree.
 
@@ -16,20 +16,22 @@ Both commands run both routines, and refuse the table-driven one if they disagre
 
 `renumber` prints the overlay with the base's highest handle added to each handle and local fixup. The rest of the text, comments included, stays as it was.
 
+It reads the listings in pieces, on all cores, and runs the routines on each piece's handles and fixups, without its plain numbers. On 4 cores with AVX-512, two listings of 2 million nodes and 290 MB each take about 0.15 s and 50 MB, or 0.2 s if the output goes to a file. A listing that comes through a pipe is held in memory. A malformed one is too, and takes a second or two at that size, since a slower reader finds the mistake.
+
 `bench` generates 8 bases and overlays of each size, and times a call of each routine:
 
     5,000 nodes: the routines agree on 8 overlays
-            a call     best  spread  rounds           rate  against walk
-    walk    153 us   137 us    6.7%     100  32.7 Mnodes/s
-    table  10.6 us  8.51 us   18.1%     100   470 Mnodes/s  14.46x faster
+           a call    best  spread  rounds           rate  against walk
+    walk   123 us  103 us   19.1%     100  40.6 Mnodes/s
+    table  822 ns  718 ns   16.9%     100  6.09 Gnodes/s  147.09x faster
 
-Only the renumbering is timed. Reading the listings, which includes filling in the table, takes far longer than either routine. Most of the gap comes from the walk's branch on each number: compiled to vector instructions, it was only about twice as slow as the remap.
+Only the renumbering is timed. Reading the listings, which includes filling in the table, takes far longer than either routine. The walk takes a branch on each of a node's 10 or so numbers, while the remap sees only the 1.5 that move, and adds to a vector of them at a time.
 
 | Exit code | Meaning |
 |-|-|
 | 0 | Success. |
 | 1 | The overlay is rejected, since a handle would exceed 0xfffffffe. None of it is printed. |
-| 2 | The command line is wrong, or a listing is unreadable or malformed. |
+| 2 | The command line is wrong, or a listing is unreadable or malformed. Or an overlay of over 1 MiB changed before all of it was printed. |
 | 3 | The output couldn't be written. |
 | 4 | The routines disagree. `renumber` goes by the plain walk, and `bench` stops. |
 
@@ -47,13 +49,15 @@ A listing is UTF-8 text, with one node or property on each line. Numbers have 32
 
 ## What's proved
 
-For any two trees, once they've been read:
+For the handles and fixups of any overlay, once they've been read, and any highest handle of a base:
 
-- The remap gives the same overlay as the walk, and rejects the same ones. Neither crashes or hangs.
-- Every renumbered handle is above all of the base's, is at most 0xfffffffe, and belongs to one node.
-- An overlay is rejected exactly when shifting it would take a handle past 0xfffffffe.
-- Every local fixup points at the same node as before, and no other number changes.
+- The remap gives the same numbers as the walk, and rejects the same ones. Neither crashes or hangs.
+- Every renumbered handle is above the base's highest, and is at most 0xfffffffe.
+- They're rejected exactly when shifting them would take one past 0xfffffffe.
+- Two of them are equal afterward exactly when they were before, even if they're in different pieces. So each handle still belongs to one node, and every local fixup points at the same node as before.
 
-It's also proved that a tree is accepted exactly when its handles are valid and distinct, and each fixup points at one of them. The compiler checks that the program writes to no file but its output, so the base isn't changed.
+The compiler checks that the program writes to no file but its output, so the base isn't changed.
 
-Reading a listing's text, writing the new numbers back into it, the command line and the benchmark are only tested. So is refusing the table-driven routine, by putting faulty ones in its place.
+Reading a listing's text, finding the base's highest handle, putting the pieces' results together, and writing the new numbers back while leaving the rest alone are only tested, against a plain version on generated listings. So is `renumber`'s check that handles are valid and distinct, and that each fixup points at one of them. The plain version of that check is proved to accept exactly those.
+
+The command line and the benchmark are only tested too. So is refusing the table-driven routine, by putting faulty ones in its place.

@@ -5,7 +5,7 @@ set -eu
 nodes=2000000
 
 # Prints the listing, with $1 added to each handle and fixup. Every other node has a handle. Those
-# are the numbers from 1 to half of $nodes, scattered by a step that has no factor in common with it.
+# run from 1 to half of $nodes, scattered by a step that has no factor in common with that.
 board() {
   awk -v nodes=$nodes -v shift="$1" '
     function below(limit) { seed = seed * 48271 % 2147483647; return seed % limit }
