@@ -1,4 +1,5 @@
 // A listing's text, which is read a piece at a time.
+import crc
 import io
 
 pub type Source =
@@ -12,10 +13,19 @@ pub fn Source.size(self) -> Size {
   }
 }
 
-// Fails if the file has changed, since what was learned of it earlier may no longer hold.
-pub fn Source.read(self, start: Size, edit room: [u8]) {
+// Returns a checksum of what it read, to pass to `read_again`. Fails if the file has changed, since
+// what was learned of it earlier may no longer hold.
+pub fn Source.read(self, start: Size, edit room: [u8]) -> u64 {
   @peek(start, edit room)
-  if self is :file(file, opened) and file.stat() != opened { fail file.error(:changed) }
+  :file(file, opened) = self else return 0  // A text in memory can't change.
+  if file.stat() != opened { fail file.error(:changed) }
+  crc.crc64(0, room)
+}
+
+// Fails unless it reads the same text as before. A file's size and time don't show every change.
+pub fn Source.read_again(self, start: Size, checksum: u64, edit room: [u8]) {
+  found = @read(start, edit room)
+  if self is :file(file, _) and found != checksum { fail file.error(:changed) }
 }
 
 fn Source.peek(self, start: Size, edit room: [u8]) {

@@ -18,7 +18,8 @@ const batch_size = 16
 
 pub type Survey {
   source: Source,
-  cuts: List<Size>,  // Piece n is from cuts[n] up to cuts[n + 1].
+  cuts: List<Size>,      // Piece n is from cuts[n] up to cuts[n + 1].
+  checksums: List<u64>,  // of each piece's text, as it was first read
   pieces: List<Piece>,
   pub readonly highest_handle: u32,  // as it was read, or 0 if there are none
   // If so, only the plain reader can tell. Different paths have the same hash for about one
@@ -40,30 +41,33 @@ pub fn read(take source: Source, seed: u64, piece_size: Size = usual_piece_size)
     return none
   }
 
-  var pieces = List<Piece>(), hashes = List<PathHashes>()
+  var checksums = List<u64>(), pieces = List<Piece>(), hashes = List<PathHashes>()
   for batch in take batches {
+    checksums.extend(batch.checksums)
     pieces.append(take batch.pieces)
     hashes.push(take batch.hashes)
   }
 
   may_repeat_a_node = path_hashes.any_repeated(hashes)
   highest_handle = try handles.highest_if_sound(pieces, seed)
-  Survey { source, cuts, pieces, highest_handle, may_repeat_a_node }
+  Survey { source, cuts, checksums, pieces, highest_handle, may_repeat_a_node }
 }
 
-data Batch { pieces: List<Piece>, hashes: PathHashes }
+data Batch { checksums: List<u64>, pieces: List<Piece>, hashes: PathHashes }
 
 fn read_batch(source: Source, cuts: [Size], seed: u64) -> Batch {
   var reader = piece.Reader(seed)
   var text = Padded.of("")
+  var checksums = List<u64>()
   var pieces = List<Piece>()
   var hashes = List<u64>()
   for n in 1..cuts.size {
-    text.load(cuts[n] - cuts[n - 1], (edit room) => source.read(cuts[n - 1], edit room))
+    size = cuts[n] - cuts[n - 1]
+    text.load(size, (edit room) => checksums.push(source.read(cuts[n - 1], edit room)))
     pieces.push(reader.read(edit text, edit hashes) else fail Malformed {})
   }
 
-  Batch { pieces, hashes: PathHashes(hashes) }
+  Batch { checksums, pieces, hashes: PathHashes(hashes) }
 }
 
 pub data Verdict { fits: Bool, routines_agree: Bool }
@@ -104,11 +108,15 @@ pub fn Survey.print<E: Copy>(self, print: concurrent fn([u8]) fails E) {
 fn Survey.text_of(self, n: Size) -> List<u8> {
   size = @cuts[n + 1] - @cuts[n]
   if @has_moved {
-    return @pieces[n].rewritten(size, (edit room) => @source.read(@cuts[n], edit room))
+    return @pieces[n].rewritten(size, (edit room) => @read_again(n, edit room))
   }
 
   // Even a number's leading zeros stay if it hasn't changed.
   var text = List.filled(size, u8(0))
-  @source.read(@cuts[n], edit text)
+  @read_again(n, edit text)
   text
+}
+
+fn Survey.read_again(self, n: Size, edit room: [u8]) {
+  @source.read_again(@cuts[n], @checksums[n], edit room)
 }

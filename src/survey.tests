@@ -1,3 +1,7 @@
+import file_details
+import io
+import sim
+import system { FakeDisk }
 import ./odd_listings
 import ./plain
 
@@ -66,4 +70,44 @@ test "one piece is enough for the routines to disagree, and the walk's numbers a
 
   expect verdict == Verdict { fits: true, routines_agree: false }
   expect text_of_all(overlay) == plain.renumbered(text, 7)
+}
+
+const three_nodes = "/a\nphandle = 1\n/b\nphandle = 0x2\n/c\nlink = &2 1\n"
+
+// Replaces a file's text with another of its size, and puts its time back, as `cp -p` might.
+fn change_unseen(path: Path, text: [u8]) {
+  before = io.stat(path) else panic("it exists")
+  io.open_to_write(path).write_at(0, text)
+  file_details.set_times(path, before.modified, before.modified)
+  expect io.stat(path) == before
+}
+
+fn read_file(path: Path) -> Survey? {
+  file = io.open(path)
+  stat = file.stat()
+  read(:file(file, stat), 0x1234_5678_9abc_def1, 13)
+}
+
+port Output {
+  add(text: [u8])
+}
+
+test "a byte that changes after the first reading is noticed, and isn't printed"
+    with Fs, Disk, FileInfo, FileControl = FakeDisk.new() {
+  io.save("overlay", three_nodes)
+  var overlay = read_file("overlay") else panic("it's valid")
+  shift = u32(each(0, 9))
+  expect overlay.pieces.size == 3 and overlay.renumber(shift, section.remap).fits
+
+  at = each(0..three_nodes.size)
+  var changed = copy three_nodes.bytes
+  changed[at] = '7'
+  change_unseen("overlay", changed)
+  expect overlay.print(text => Output.add(text)) fails io.Error { reason: :changed, .. }
+
+  // The pieces before that byte's are printed as usual.
+  right = plain.renumbered(three_nodes, shift) else panic("it fits")
+  printed_nodes = three_nodes[..at + 1].count("/") - 1
+  expect Output.add.calls.flat_map(call => call.args.text)
+    == right[..right.find_bytes(["/a", "/b", "/c"][printed_nodes]) else 0].bytes
 }

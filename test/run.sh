@@ -64,6 +64,21 @@ cp overlay changing
 expect_text code 2
 expect_text err changed
 
+# It also stops if the file's size and time are as they were. All that it printed is right.
+cp -p overlay changing
+sed 's/^  reg = 199999 /  reg = 999999 /' overlay > edited
+rm code
+{ STET_CORES=2 "$PROGRAM" renumber base changing 2> err || echo $? > code; } | {
+  dd bs=1 count=1 2> /dev/null
+  sleep 1  # Once the pipe is full, the tool stops reading, and so can't see the time change.
+  cat edited 1<> changing
+  touch -r overlay changing
+  cat
+} > out
+expect_text code 2
+expect_text err changed
+head -c "$(wc -c < out)" expected | cmp - out
+
 # With one more node, it doesn't fit.
 listing $((nodes + 1)) 0 > too_large
 expect_exit 1 "$PROGRAM" renumber base too_large
