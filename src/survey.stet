@@ -64,6 +64,9 @@ fn read_batch(source: Source, cuts: [Size], seed: u64) -> Batch {
   for n in 1..cuts.size {
     size = cuts[n] - cuts[n - 1]
     text.load(size, (edit room) => checksums.push(source.read(cuts[n - 1], edit room)))
+
+    // A cut was at the end of a line when it was chosen, but the file may have changed since.
+    if cuts[n] < source.size() and not text.text().ends_with("\n") { fail Malformed {} }
     pieces.push(reader.read(edit text, edit hashes) else fail Malformed {})
   }
 

@@ -111,3 +111,10 @@ test "a byte that changes after the first reading is noticed, and isn't printed"
   expect Output.add.calls.flat_map(call => call.args.text)
     == right[..right.find_bytes(["/a", "/b", "/c"][printed_nodes]) else 0].bytes
 }
+
+// The cuts are chosen before the pieces are read, so the file may have changed in between.
+test "a piece that's cut off in mid-line is refused, though each half is valid alone" {
+  (first, second) = each(("/a\nphandle = 1", "/b\n"), ("/a\n// see ", "/b\nphandle = 1\n"))
+  source = Source.memory(Frozen.of(first + second))
+  expect read_batch(source, [0, first.size, source.size()], 1) fails Malformed {}
+}
