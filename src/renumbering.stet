@@ -16,6 +16,9 @@ pub fn renumber(
   claim (result.overlay is not none) == section.fits(overlay, base_highest)
   claim if result.overlay is some(moved) { section.is_shifted(overlay, moved, base_highest) }
 
+  claim result.routines_agree
+    == (fast(overlay, base_highest) == section.walk(overlay, base_highest))
+
   // These say what would break a board, without reference to how the numbers are chosen.
   claim if result.overlay is some(moved) { is_clear_of_base(overlay, moved, base_highest) }
   claim if result.overlay is some(moved) { keeps_fixup_targets(overlay, moved) }
@@ -24,6 +27,14 @@ pub fn renumber(
   remapped = fast(overlay, base_highest)
   if remapped != walked { return Outcome { overlay: walked, routines_agree: false } }
   Outcome { overlay: remapped, routines_agree: true }
+}
+
+// The claims above are only proved for the real remap, which never disagrees. This covers a faulty
+// one: whatever it answers, any difference is reported, and the walk's answer is used.
+pub proof fn any_wrong_answer_is_refused(base_highest: u32, overlay: Section, answer: Section?) {
+  spec walked = section.walk(overlay, base_highest)
+  claim renumber(base_highest, overlay, (_, _) => answer)
+    == Outcome { overlay: walked, routines_agree: answer == walked }
 }
 
 // Each valid handle ends up above all of the base's, and is neither of the reserved numbers.
