@@ -24,12 +24,24 @@ pub simd fn Section.new(take roles: List<Role>, take table: List<u32>) -> Sectio
 }
 
 pub fn Section.of_tree(whole: Tree) -> Section {
+  claim result.roles == whole.roles
+  claim result.table == handles_and_fixups(whole, whole.cells.size)
+
   var table = List<u32>()
   for at, role in whole.roles {
+    invariant table == handles_and_fixups(whole, at)
+
     if role is not :number { table.push(whole.cells[at]) }
   }
 
   Section(whole.roles, table)  // allow(slow-guard): one more pass over the roles costs little.
+}
+
+// The number in every handle and fixup before `end`, in order, and no plain number.
+spec fn handles_and_fixups(whole: Tree, end: Int) -> [u32] {
+  require end <= whole.cells.size
+
+  range_list(0, end).filter(at => whole.roles[at] is :handle | :fixup).map(at => whole.cells[at])
 }
 
 pub spec fn fits(overlay: Section, shift: Int) -> Bool {
