@@ -3,115 +3,98 @@
 import parallel
 import ./piece { Piece }
 import ./section { Section }
-import ./tree { max_handle }
+import ./tree { Role, max_handle }
+
+part handle_bitmap, handle_table
 
 // Returns the highest handle, or 0 if there are none. Returns none unless each handle is valid and
 // belongs to one node, and each fixup points at one of them. The seed is for a hash table.
 pub fn highest_if_sound(pieces: [Piece], seed: u64) -> u32? {
+  claim (result is not none) == is_sound(pieces)
+  claim if result is some(found) { is_highest(pieces, found) }
+
   highest = pieces.map(piece => piece.section.highest).max() else 0
+  proof highest_entry(pieces, highest)
   if highest > max_handle { return none }
 
   // Handles are usually numbered from 1, with few gaps.
   entries = pieces.sum(piece => piece.section.table.size)
-  is_sound = if highest / 8 <= entries {
-    is_sound_by_bitmap(pieces, highest)
+  passes = if highest / 8 <= entries {
+    check_by_bitmap(pieces, highest)
   } else {
-    is_sound_by_table(pieces, seed)
+    check_by_table(pieces, seed)
   }
 
-  if is_sound { highest } else { none }
+  if passes { highest } else { none }
 }
 
-// Has two bits for each number. The even one says that it's a handle, and the odd one that a fixup
-// points at it.
-type Bitmap { words: List<u64>, handle_count: Size = 0 }
-
-const even_bits: u64 = 0x5555_5555_5555_5555
-
-fn is_sound_by_bitmap(pieces: [Piece], highest: u32) -> Bool {
-  bitmap = parallel.fold(
-    pieces.size,
-    if pieces.size > 16 { 4 } else { 1 },
-    Bitmap { words: List.filled(Int(highest) / 32 + 1, 0) },
-    (edit part, at) => {
-      part.handle_count += add_to(edit part.words, pieces[at].section)
-    },
-    (edit whole, take part) => {
-      for at, word in part.words { whole.words[at] |= word }
-      whole.handle_count += part.handle_count
-    },
-  )
-
-  bitmap.words[0] & 1 == 0
-    and bitmap.words.sum(word => (word & even_bits).count_ones()) == bitmap.handle_count
-    and bitmap.words.all(word => (word >> 1) & ~word & even_bits == 0)
+// Each handle is valid and belongs to one node, and each fixup points at one of them.
+pub spec fn is_sound(pieces: [Piece]) -> Bool {
+  count(pieces, :handle, 0xffff_ffff) == 0 and is_consistent(pieces)
 }
 
-// Returns how many handles the section has.
-simd fn add_to(edit words: [u64], section: Section) -> Size {
-  for at, entry in section.table {
-    bit = 2 * Int(entry) + Int(section.roles[at] is :fixup)
-    words[bit / 64] |= u64(1) << (bit % 64)
+// This is all of that but the upper limit.
+spec fn is_consistent(pieces: [Piece]) -> Bool {
+  count(pieces, :handle, 0) == 0 and not has_repeat(pieces) and not has_dangling_fixup(pieces)
+}
+
+spec fn has_repeat(pieces: [Piece]) -> Bool {
+  any number: u32 { count(pieces, :handle, number) > 1 }
+}
+
+spec fn has_dangling_fixup(pieces: [Piece]) -> Bool {
+  any number: u32 {
+    count(pieces, :fixup, number) > 0 and count(pieces, :handle, number) == 0
   }
-
-  section.roles.count(role => role is :handle)
 }
 
-// A set of handles, in which 0 is an empty slot.
-type Table { slots: List<u32>, multiplier: u64 }
-
-// The table is too large for a fast cache, so a slot is fetched this many entries early.
-const lookahead = 16
-
-fn is_sound_by_table(pieces: [Piece], seed: u64) -> Bool {
-  count = pieces.sum(piece => piece.section.roles.count(role => role is :handle))
-  var handles = Table { slots: List.filled(3 * count + 1, 0), multiplier: seed | 1 }
-  for piece in pieces {
-    found = entries_with_role(piece.section, :handle)
-    for at, handle in found {
-      if found.get(at + lookahead) is some(later) { handles.slots.prefetch(handles.home(later)) }
-      edit slot = handles.slots[handles.find(handle)]
-      if slot == handle { return false }  // It's a repeat, or 0.
-      slot = handle
-    }
+// Whether this is the highest handle, or is 0 and there are none.
+pub spec fn is_highest(pieces: [Piece], highest: Int) -> Bool {
+  (highest == 0 or count(pieces, :handle, highest) > 0) and every number: u32 {
+    if count(pieces, :handle, number) > 0 { number <= highest }
   }
-
-  not parallel
-    .map(pieces, piece => handles.has_all(entries_with_role(piece.section, :fixup)))
-    .has(false)
 }
 
-fn entries_with_role(section: Section, role: tree.Role) -> List<u32> {
-  var entries = List.filled(section.table.size, u32(0)), count: Size = 0
-  for at, entry in section.table {
-    entries[count] = entry
-    count += Int(section.roles[at] == role)
+// How many handles, or how many fixups, have this number.
+pub spec fn count(pieces: [Piece], role: Role, number: Int) -> Int {
+  claim result >= 0
+
+  pieces.sum(piece => count_in(piece.section, role, number))
+}
+
+// A piece's section has no plain numbers, so its roles line up with its table.
+spec fn count_in(section: Section, role: Role, number: Int) -> Int {
+  count_before(section, section.table.size, role, number)
+}
+
+spec fn count_before(section: Section, end: Int, role: Role, number: Int) -> Int {
+  claim result >= 0
+
+  range_list(0, min(end, section.table.size))
+    .count(at => section.roles[at] == role and section.table[at] == number)
+}
+
+// The highest of the sections' highest entries is a handle or a fixup, and none is above it.
+proof fn highest_entry(pieces: [Piece], highest: u32) {
+  require every piece in pieces { piece.section.highest <= highest }
+  require highest == 0 or any piece in pieces { piece.section.highest == highest }
+  claim highest == 0 or count(pieces, :handle, highest) + count(pieces, :fixup, highest) > 0
+  claim every role: Role, number: u32 {
+    if number > highest { count(pieces, role, number) == 0 }
   }
-
-  entries.truncate(count)
-  entries
 }
 
-fn Table.has_all(self, fixups: [u32]) -> Bool {
-  for at, fixup in fixups {
-    if fixups.get(at + lookahead) is some(later) { @slots.prefetch(@home(later)) }
-    if @slots[@find(fixup)] == 0 { return false }
+proof fn counts_add_up(earlier: [Piece], later: [Piece]) {
+  claim every role: Role, number: u32 {
+    count(earlier + later, role, number)
+      == count(earlier, role, number) + count(later, role, number)
   }
-
-  true
 }
 
-inline fn Table.home(self, handle: u32) -> Size {
-  mixed = u64(handle) *% @multiplier
-  Int(((mixed ^ (mixed >> 32)) *% 0x9e37_79b9_7f4a_7c15).mul_high(u64(@slots.size)))
-}
-
-// Returns the handle's slot, or else the empty one where it belongs.
-inline fn Table.find(self, handle: u32) -> Size {
-  var at = @home(handle)
-  while (@slots[at] != handle) & (@slots[at] != 0) {
-    at = if at + 1 == @slots.size { 0 } else { at + 1 }
+proof fn one_more_piece(pieces: [Piece], n: Size) {
+  require n < pieces.size
+  claim every role: Role, number: u32 {
+    count(pieces[..n + 1], role, number)
+      == count(pieces[..n], role, number) + count_in(pieces[n].section, role, number)
   }
-
-  at
 }

@@ -17,7 +17,7 @@ pub data Piece {
   // distance is the next of `long_gaps`.
   gaps: List<u16>,
   long_gaps: List<Int> = [],
-}
+} where section.roles.size == section.table.size
 
 const long_gap = 0xffff
 
