@@ -1,7 +1,7 @@
 // Checks a listing's handles and fixups against each other, when it's been read as many sections.
 // Tree.new is the plain version.
 import parallel
-import ./piece { Piece }
+import ./piece { Piece, are_shifted }
 import ./section { Section }
 import ./tree { Role, max_handle }
 
@@ -97,4 +97,42 @@ proof fn one_more_piece(pieces: [Piece], n: Size) {
     count(pieces[..n + 1], role, number)
       == count(pieces[..n], role, number) + count_in(pieces[n].section, role, number)
   }
+}
+
+// Only the handles need room, since each fixup has the number of one of them.
+pub proof fn all_fit(pieces: [Piece], highest: u32, shift: u32) {
+  require is_sound(pieces), is_highest(pieces, highest)
+  claim (every piece in pieces { section.fits(piece.section, shift) })
+    == (highest == 0 or highest + shift < 0xffff_ffff)
+
+  prove every piece in pieces {
+    every at, entry in piece.section.table { 0 < entry <= highest }
+  } by {
+    prove piece.section.roles[at] is not :number
+    prove count_in(piece.section, piece.section.roles[at], entry) > 0
+    prove count(pieces, piece.section.roles[at], entry) > 0
+  }
+}
+
+pub proof fn counts_shift(before: [Piece], after: [Piece], shift: u32) {
+  require are_shifted(before, after, shift)
+  claim every role: Role, number: u32 {
+    count(after, role, number) == count(before, role, number - shift)
+  }
+
+  claim every role: Role, number: u32 {
+    count(after, role, number + shift) == count(before, role, number)
+  }
+
+  claim every role: Role, number: u32 {
+    if number < shift { count(after, role, number) == 0 }
+  }
+}
+
+pub proof fn shifting_keeps_sound(before: [Piece], after: [Piece], highest: u32, shift: u32) {
+  require is_sound(before), is_highest(before, highest), are_shifted(before, after, shift)
+  require highest == 0 or highest + shift < 0xffff_ffff
+  claim is_sound(after) and is_highest(after, if highest == 0 { 0 } else { highest + shift })
+
+  counts_shift(before, after, shift)
 }

@@ -94,25 +94,16 @@ fn renumber(
   fast: pure fn(take Section, u32) -> Section?,
 ) {
   base_highest = read_listing(base_file).highest_handle
-  var overlay = read_listing(overlay_file)
+  overlay = read_listing(overlay_file)
+  rejection = why_rejected(base_highest, overlay.highest_handle)
 
-  verdict = overlay.renumber(base_highest, fast)
-  if verdict.fits {
-    overlay.print(text => print(text)) catch io.Error(e) { fail unreadable(e) }
-  }
-
-  if not verdict.routines_agree {
-    consequence = if verdict.fits {
-      "the output is the plain walk's"
-    } else {
-      why_rejected(base_highest, overlay.highest_handle)
-    }
-
-    fail disagreement(consequence)
-  }
-
-  if not verdict.fits {
-    fail Failure { problem: :rejected, message: why_rejected(base_highest, overlay.highest_handle) }
+  outcome = overlay.renumber(base_highest, fast)
+  if outcome.overlay is some(moved) {
+    moved.print(text => print(text)) catch io.Error(e) { fail unreadable(e) }
+    if not outcome.routines_agree { fail disagreement("the output is the plain walk's") }
+  } else {
+    if not outcome.routines_agree { fail disagreement(rejection) }
+    fail Failure { problem: :rejected, message: rejection }
   }
 }
 

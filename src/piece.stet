@@ -21,6 +21,17 @@ pub data Piece {
 
 const long_gap = 0xffff
 
+// The numbers are in the same places, and each has gone up by `shift`.
+pub spec fn is_shifted(before: Piece, after: Piece, shift: Int) -> Bool {
+  section.is_shifted(before.section, after.section, shift)
+    and after.gaps == before.gaps
+    and after.long_gaps == before.long_gaps
+}
+
+pub spec fn are_shifted(before: [Piece], after: [Piece], shift: Int) -> Bool {
+  after.size == before.size and every n, one in before { is_shifted(one, after[n], shift) }
+}
+
 // Has the buffers that can be reused from one piece to the next.
 pub type Reader {
   seed: u64,

@@ -1,8 +1,10 @@
 // Runs both routines, and decides whose answer to use.
+import parallel
+import ./piece { Piece }
 import ./section { Section }
 
-pub data Outcome {
-  overlay: Section?,  // none if it's rejected
+pub data Outcome<T> {
+  overlay: T?,  // none if it's rejected
   routines_agree: Bool,
 }
 
@@ -11,7 +13,7 @@ pub fn renumber(
   base_highest: u32,
   overlay: Section,
   fast: fn(take Section, u32) -> Section?,
-) -> Outcome {
+) -> Outcome<Section> {
   // The overlay is shifted if it fits, and rejected if it doesn't.
   claim (result.overlay is not none) == section.fits(overlay, base_highest)
   claim if result.overlay is some(moved) { section.is_shifted(overlay, moved, base_highest) }
@@ -53,14 +55,69 @@ spec fn keeps_fixup_targets(before: Section, after: Section) -> Bool {
   }
 }
 
-// A fixup and its handle may be in different sections, which are renumbered separately.
-pub proof fn sections_stay_in_step(one: Section, other: Section, base_highest: u32) {
-  claim if section.walk(one, base_highest) is some(one_moved)
-      and section.walk(other, base_highest) is some(other_moved) {
-    every here, entry in one.table {
-      every there, other_entry in other.table {
-        (one_moved.table[here] == other_moved.table[there]) == (entry == other_entry)
-      }
-    }
+data Verdict { fits: Bool, routines_agree: Bool }
+
+// Does the same for each of an overlay's pieces, on all cores. They're all rejected if one is.
+pub fn renumber_all(
+  base_highest: u32,
+  take pieces: List<Piece>,
+  fast: pure fn(take Section, u32) -> Section?,
+) -> Outcome<List<Piece>> {
+  claim (result.overlay is not none)
+    == every one in old pieces { section.fits(one.section, base_highest) }
+  claim if result.overlay is some(moved) { piece.are_shifted(old pieces, moved, base_highest) }
+  claim result.routines_agree == every one in old pieces {
+    fast(one.section, base_highest) == section.walk(one.section, base_highest)
   }
+
+  spec before = pieces
+  var parts = pieces
+  var verdicts = List.filled(parts.size, Verdict { fits: false, routines_agree: false })
+  parallel.each_index(parts.size, n => {
+    invariant parts.size == before.size and verdicts.size == before.size
+    invariant every i in n..parts.size { parts[i] == before[i] }
+    invariant every i in 0..n {
+      verdicts[i].fits == section.fits(before[i].section, base_highest)
+        and verdicts[i].routines_agree
+          == (fast(before[i].section, base_highest)
+            == section.walk(before[i].section, base_highest))
+        and if verdicts[i].fits { piece.is_shifted(before[i], parts[i], base_highest) }
+    }
+
+    edit part = parts[n]
+    outcome = renumber(base_highest, part.section, fast)
+    verdicts[n] = Verdict {
+      fits: outcome.overlay is not none,
+      routines_agree: outcome.routines_agree,
+    }
+
+    if outcome.overlay is some(moved) { part.section = moved }
+  })
+
+  Outcome {
+    overlay: if verdicts.all(one => one.fits) { parts } else { none },
+    routines_agree: verdicts.all(one => one.routines_agree),
+  }
+}
+
+// A routine that's wrong on only one piece is refused too.
+pub proof fn any_wrong_piece_is_refused(
+  base_highest: u32,
+  pieces: List<Piece>,
+  target: Section,
+  answer: Section?,
+) {
+  require any one in pieces { one.section == target }
+  claim if renumber_all(
+    base_highest,
+    pieces,
+    (part, shift) => walk_except(target, answer, part, shift),
+  ) returns outcome {
+    outcome.routines_agree == (answer == section.walk(target, base_highest))
+      and if outcome.overlay is some(moved) { piece.are_shifted(pieces, moved, base_highest) }
+  }
+}
+
+spec fn walk_except(target: Section, answer: Section?, part: Section, shift: u32) -> Section? {
+  if part == target { answer } else { section.walk(part, shift) }
 }

@@ -1,12 +1,11 @@
 // Reads, renumbers and prints a whole listing, in pieces, on all cores. Little is kept of each
 // piece but its handles and fixups, so its text is read a second time to print it.
 import cores
-import parallel
 import ./handles
 import ./padded { Padded }
 import ./path_hashes { PathHashes }
 import ./piece { Piece }
-import ./renumbering
+import ./renumbering { Outcome }
 import ./section { Section }
 import ./source { Source }
 
@@ -21,12 +20,15 @@ pub type Survey {
   cuts: List<Size>,      // Piece n is from cuts[n] up to cuts[n + 1].
   checksums: List<u64>,  // of each piece's text, as it was first read
   pieces: List<Piece>,
-  pub readonly highest_handle: u32,  // as it was read, or 0 if there are none
+  pub readonly highest_handle: u32,  // or 0 if there are none
   // If so, only the plain reader can tell. Different paths have the same hash for about one
   // listing of 2 million nodes in 36,000.
   pub readonly may_repeat_a_node: Bool,
   has_moved: Bool = false,
 }
+  // These hold after renumbering too.
+  claim handles.is_sound(@pieces)
+  claim handles.is_highest(@pieces, @highest_handle)
 
 type Malformed {}
 
@@ -73,33 +75,84 @@ fn read_batch(source: Source, cuts: [Size], seed: u64) -> Batch {
   Batch { checksums, pieces, hashes: PathHashes(hashes) }
 }
 
-pub data Verdict { fits: Bool, routines_agree: Bool }
-
-// Runs both routines on each piece. Unless the overlay fits, it's left half done, and mustn't be
-// printed.
+// Runs both routines on each piece.
 pub fn Survey.renumber(
-  edit self,
+  take self,
   base_highest: u32,
   fast: pure fn(take Section, u32) -> Section?,
-) -> Verdict {
-  var verdicts = List.filled(@pieces.size, Verdict { fits: false, routines_agree: false })
-  @has_moved = base_highest > 0
-  edit pieces = @pieces
-  parallel.each_index(pieces.size, n => {
-    edit part = pieces[n]
-    outcome = renumbering.renumber(base_highest, part.section, fast)
-    verdicts[n] = Verdict {
-      fits: outcome.overlay is not none,
-      routines_agree: outcome.routines_agree,
-    }
+) -> Outcome<Survey> {
+  // The whole overlay is shifted if it fits, and rejected if it doesn't.
+  claim (result.overlay is not none) == fits(old self, base_highest)
+  claim if result.overlay is some(moved) { is_shifted(old self, moved, base_highest) }
 
-    if outcome.overlay is some(moved) { part.section = moved }
-  })
-
-  Verdict {
-    fits: verdicts.all(one => one.fits),
-    routines_agree: verdicts.all(one => one.routines_agree),
+  claim result.routines_agree == every piece in old @pieces {
+    fast(piece.section, base_highest) == section.walk(piece.section, base_highest)
   }
+
+  spec before = @pieces
+  highest = @highest_handle
+  proof handles.all_fit(before, highest, base_highest)
+
+  Survey { source, cuts, checksums, pieces, may_repeat_a_node, has_moved, .. } = take self
+  Outcome { overlay, routines_agree } = renumbering.renumber_all(base_highest, pieces, fast)
+  moved = take overlay else return Outcome { overlay: none, routines_agree }
+
+  proof handles.shifting_keeps_sound(before, moved, highest, base_highest)
+  Outcome {
+    overlay: Survey {
+      source,
+      cuts,
+      checksums,
+      pieces: moved,
+      highest_handle: if highest == 0 { 0 } else { highest + base_highest },
+      may_repeat_a_node,
+      has_moved: has_moved or base_highest > 0,
+    },
+    routines_agree,
+  }
+}
+
+// Whether there's room for every handle, if each goes up by `shift`.
+pub spec fn fits(overlay: Survey, shift: Int) -> Bool {
+  every number: u32 {
+    if handles.count(overlay.pieces, :handle, number) > 0 { number + shift < 0xffff_ffff }
+  }
+}
+
+// Each piece has the same text, and every handle and fixup in it has gone up by `shift`.
+pub spec fn is_shifted(before: Survey, after: Survey, shift: Int) -> Bool {
+  identical(after.source, before.source)
+    and after.cuts == before.cuts
+    and after.checksums == before.checksums
+    and after.has_moved == (before.has_moved or shift != 0)
+    and piece.are_shifted(before.pieces, after.pieces, shift)
+}
+
+// These say what would break a board, without reference to how the numbers are chosen.
+pub proof fn can_be_merged(base: Survey, overlay: Survey, moved: Survey) {
+  require is_shifted(overlay, moved, base.highest_handle)
+
+  // Every handle is above all of the base's, and isn't one of the reserved numbers.
+  claim every number: u32, in_base: u32 {
+    if handles.count(moved.pieces, :handle, number) > 0 {
+      0 < number < 0xffff_ffff
+        and if handles.count(base.pieces, :handle, in_base) > 0 { number > in_base }
+    }
+  }
+
+  // Each fixup points at the node that it did before, and at no other, whichever piece that's in.
+  claim every n, one in overlay.pieces {
+    every m, other in overlay.pieces {
+      every here, entry in one.section.table {
+        every there, other_entry in other.section.table {
+          (moved.pieces[n].section.table[here] == moved.pieces[m].section.table[there])
+            == (entry == other_entry)
+        }
+      }
+    }
+  }
+
+  handles.counts_shift(overlay.pieces, moved.pieces, base.highest_handle)
 }
 
 // Passes the listing's text to `print` in order, with the numbers that it has now.

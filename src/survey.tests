@@ -7,10 +7,10 @@ import ./plain
 
 // Returns what's printed, or none if the listing is malformed.
 fn renumbered(text: Str, shift: u32, seed: u64, piece_size: Size) -> Text? {
-  var overlay = try read(:memory(Frozen.of(copy text)), seed, piece_size)
+  overlay = try read(:memory(Frozen.of(copy text)), seed, piece_size)
   if overlay.may_repeat_a_node { return none }
-  if not overlay.renumber(shift, section.remap).fits { return "rejected" }
-  text_of_all(overlay)
+  moved = overlay.renumber(shift, section.remap).overlay else return "rejected"
+  text_of_all(moved)
 }
 
 fn text_of_all(overlay: Survey) -> Text? {
@@ -61,15 +61,16 @@ test "a mistake is found when its two halves are in different batches" {
 test "one piece is enough for the routines to disagree, and the walk's numbers are then used" {
   var text = ""
   for n in 1..=50 { text.add("/n{n}\nphandle = {n}\n") }
-  var overlay = read(:memory(Frozen.of(text)), 0x1234_5678_9abc_def1, 64) else panic("it's valid")
+  overlay = read(:memory(Frozen.of(text)), 0x1234_5678_9abc_def1, 64) else panic("it's valid")
 
   skipped = u32(each(1, 25, 50))
-  verdict = overlay.renumber(7, (take part, shift) => {
+  outcome = overlay.renumber(7, (take part, shift) => {
     if part.table.has(skipped) { part } else { section.remap(part, shift) }
   })
 
-  expect verdict == Verdict { fits: true, routines_agree: false }
-  expect text_of_all(overlay) == plain.renumbered(text, 7)
+  moved = outcome.overlay else panic("it fits")
+  expect not outcome.routines_agree
+  expect text_of_all(moved) == plain.renumbered(text, 7)
 }
 
 const three_nodes = "/a\nphandle = 1\n/b\nphandle = 0x2\n/c\nlink = &2 1\n"
@@ -95,15 +96,16 @@ port Output {
 test "a byte that changes after the first reading is noticed, and isn't printed"
     with Fs, Disk, FileInfo, FileControl = FakeDisk.new() {
   io.save("overlay", three_nodes)
-  var overlay = read_file("overlay") else panic("it's valid")
+  overlay = read_file("overlay") else panic("it's valid")
+  expect overlay.pieces.size == 3
   shift = u32(each(0, 9))
-  expect overlay.pieces.size == 3 and overlay.renumber(shift, section.remap).fits
+  moved = overlay.renumber(shift, section.remap).overlay else panic("it fits")
 
   at = each(0..three_nodes.size)
   var changed = copy three_nodes.bytes
   changed[at] = '7'
   change_unseen("overlay", changed)
-  expect overlay.print(text => Output.add(text)) fails io.Error { reason: :changed, .. }
+  expect moved.print(text => Output.add(text)) fails io.Error { reason: :changed, .. }
 
   // The pieces before that byte's are printed as usual.
   right = plain.renumbered(three_nodes, shift) else panic("it fits")
