@@ -93,6 +93,30 @@ fn renumber(
   overlay_file: cli.File,
   fast: pure fn(take Section, u32) -> Section?,
 ) {
+  // It only prints the overlay that was read, shifted by the highest handle of the base that was.
+  claim before Survey.print(printed, _) {
+    any read_listing(first) returned base {
+      any read_listing(second) returned overlay {
+        identical(first, base_file)
+          and identical(second, overlay_file)
+          and survey.is_shifted(overlay, printed, base.highest_handle)
+      }
+    }
+  }
+
+  // It prints that at most once, and only succeeds if all of it was printed.
+  claim Survey.print.calls.size <= 1
+  claim if succeeds { Survey.print returned _ }
+
+  // Once both listings have been read, it only prints nothing if there's no room for the overlay.
+  claim read_listing failed _ or Survey.print called or any read_listing(first) returned base {
+    any read_listing(second) returned overlay {
+      identical(first, base_file)
+        and identical(second, overlay_file)
+        and not survey.fits(overlay, base.highest_handle)
+    }
+  }
+
   base_highest = read_listing(base_file).highest_handle
   overlay = read_listing(overlay_file)
   rejection = why_rejected(base_highest, overlay.highest_handle)
