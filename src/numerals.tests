@@ -6,7 +6,7 @@ fn loaded(text: Padded) -> Numerals {
   found
 }
 
-fn value_of(numeral: Str) -> u32 {
+fn read_alone(numeral: Str) -> u32 {
   text = Padded.of("{numeral}\t1")
   var values = [u32(0)]
   loaded(text).read(text.bytes, [margin], edit values)
@@ -24,8 +24,8 @@ fn written(number: u32, original: Str) -> Text {
 }
 
 fn expect_round_trip(number: u32, width: Int) {
-  expect value_of(number.zero_pad(width)) == number
-  expect value_of("0x{number.hex(width).upper_ascii()}") == number
+  expect read_alone(number.zero_pad(width)) == number
+  expect read_alone("0x{number.hex(width).upper_ascii()}") == number
   expect written(number, "0".repeat(width)) == "{number}"
   expect written(number, "0x{"0".repeat(width)}") == "0x{number.hex(width)}"
 }

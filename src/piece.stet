@@ -21,6 +21,20 @@ pub data Piece {
 
 const long_gap = 0xffff
 
+// Where one of the handles and fixups starts, in the piece's text.
+pub spec fn Piece.start(self, index: Int) -> Int { sum_of_gaps(@gaps, @long_gaps, index + 1) }
+
+spec fn sum_of_gaps(gaps: [u16], long_gaps: [Int], count: Int) -> Int {
+  gap = gaps.get(count - 1) else return 0
+  real_gap = if gap == long_gap {
+    long_gaps.get(gaps[..count - 1].count_of(long_gap)) else 0
+  } else {
+    Int(gap)
+  }
+
+  sum_of_gaps(gaps, long_gaps, count - 1) + real_gap
+}
+
 // The numbers are in the same places, and each has gone up by `shift`.
 pub spec fn is_shifted(before: Piece, after: Piece, shift: Int) -> Bool {
   section.is_shifted(before.section, after.section, shift)
@@ -47,6 +61,13 @@ pub fn Reader.new(seed: u64) -> Reader { Reader { seed } }
 // Returns none if the piece breaks a rule by itself. The rules that involve other pieces are left
 // to the caller, for which this adds a hash of each node's path to `hashes`.
 pub fn Reader.read(edit self, edit text: Padded, edit hashes: List<u64>) -> Piece? {
+  // Each entry of the table is what's written at its place. Finding those places is only tested.
+  claim if result is some(found) {
+    found.gaps.size == found.section.table.size and every index, entry in found.section.table {
+      is_written_at(text.bytes, margin + found.start(index), found.section.roles[index], entry)
+    }
+  }
+
   if not starts_with_node(text.text()) or not syntax.check(text, edit @marks) { return none }
 
   @marks.long_numbers(edit @positions)
@@ -67,6 +88,13 @@ pub fn Reader.read(edit self, edit text: Padded, edit hashes: List<u64>) -> Piec
   @marks.fixups(edit @positions)
   (gaps, long_gaps) = gaps_between(@positions)
   Piece { section: section_at(text.bytes, @positions), gaps, long_gaps }
+}
+
+spec fn is_written_at(bytes: [u8], start: Int, role: Role, number: Int) -> Bool {
+  role == (if bytes.get(start - 1) == '&' { Role.fixup } else { Role.handle })
+    and if numerals.is_numeral_at(bytes, start) {
+      numerals.value_of(numerals.word_at(bytes, start)) == number
+    }
 }
 
 const blanks = ascii_set(" \t\r")
@@ -160,12 +188,25 @@ fn find_handle(bytes: [u8], name_end: Size) -> Size? {
 }
 
 fn section_at(bytes: [u8], positions: [Int]) -> Section {
+  claim result.roles.size == positions.size and result.table.size == positions.size
+  claim every index, start in positions {
+    is_written_at(bytes, start, result.roles[index], result.table[index])
+  }
+
   var roles = List.filled(positions.size, Role.number), table = List.filled(positions.size, u32(0))
   var found = Numerals()
   for first in 0..positions.size by batch_size {
+    invariant roles.size == positions.size and table.size == positions.size
+    invariant every i in 0..min(first, positions.size) {
+      is_written_at(bytes, positions[i], roles[i], table[i])
+    }
+
     end = min(first + batch_size, positions.size)
     load_batch(bytes, positions[first..end], edit found, edit roles[first..end])
     found.read(bytes, positions[first..end], edit table[first..end])
+    prove every i in first..end { is_written_at(bytes, positions[i], roles[i], table[i]) } by {
+      prove positions[first..end][i - first] == positions[i]
+    }
   }
 
   Section(roles, table)  // allow(slow-guard): it counts 32 roles at a time.
@@ -173,8 +214,17 @@ fn section_at(bytes: [u8], positions: [Int]) -> Section {
 
 fn load_batch(bytes: [u8], starts: [Int], edit found: Numerals, edit roles: [Role]) {
   require roles.size == starts.size, starts.size <= batch_size
+  claim every index, start in starts {
+    found.is_loaded(index, bytes, start)
+      and roles[index] == if bytes.get(start - 1) == '&' { Role.fixup } else { Role.handle }
+  }
 
   for index, start in starts {
+    invariant every i in 0..index {
+      found.is_loaded(i, bytes, starts[i])
+        and roles[i] == if bytes.get(starts[i] - 1) == '&' { Role.fixup } else { Role.handle }
+    }
+
     cell = bytes[start - 1..start + 16]
     roles[index] = if cell[0] == '&' { :fixup } else { :handle }
     found.load(index, cell[1..])
@@ -182,21 +232,46 @@ fn load_batch(bytes: [u8], starts: [Int], edit found: Numerals, edit roles: [Rol
 }
 
 fn gaps_between(positions: [Int]) -> (List<u16>, List<Int>) {
+  claim result.0.size == positions.size
+  claim every index, position in positions {
+    margin + sum_of_gaps(result.0, result.1, index + 1) == position
+  }
+
   var gaps = List.filled(positions.size, u16(0)), long_gaps = List<Int>()
   if positions.is_empty() { return (gaps, long_gaps) }
 
   gaps[0] = u16(min(positions[0] - margin, long_gap))
   for index in 1..positions.size {
+    invariant gaps.size == positions.size
+    invariant every i in 0..index { gaps[i] == min(gap_before(positions, i), long_gap) }
+
     gaps[index] = u16(min(positions[index] - positions[index - 1], long_gap))
   }
 
   if gaps.has(long_gap) {
     for index, gap in gaps {
+      invariant long_gaps.size == gaps[..index].count_of(long_gap)
+      invariant every i in 0..index {
+        if gaps[i] == long_gap {
+          long_gaps.get(gaps[..i].count_of(long_gap)) == gap_before(positions, i)
+        }
+      }
+
       if gap == long_gap {
         long_gaps.push(positions[index] - (positions.get(index - 1) else margin))
       }
     }
   }
 
+  prove every index in 0..positions.size {
+    margin + sum_of_gaps(gaps, long_gaps, index + 1) == positions[index]
+  }
+
   (gaps, long_gaps)
+}
+
+spec fn gap_before(positions: [Int], index: Int) -> Int {
+  require 0 <= index < positions.size
+
+  positions[index] - if index == 0 { margin } else { positions[index - 1] }
 }

@@ -87,6 +87,10 @@ test "a piece is rewritten as the plain code does it" (seed: u64, size: u8, shif
   expect_rewritten_as_plain(odd_listings.valid(seed, size % 16), 1 + shift % 0x7fff_ffff)
 }
 
+test "the first number may be far from the start" {
+  expect_rewritten_as_plain("/\n//{"-".repeat(long_gap)}\nphandle = 1\na = &1", 9)
+}
+
 test "numbers may be far apart, or grow as much as they can" {
   comment = "-".repeat(each(long_gap - 11, long_gap - 10, long_gap - 9, 2 * long_gap - 10))
   expect_rewritten_as_plain("/\nphandle = 1 //{comment}\na = &1 &1", 9)
