@@ -4,7 +4,7 @@
 // A listing may mix hex and decimal in any order, so the same instructions handle both.
 import cpu/simd512
 
-part proofs/numerals
+part spelling, proofs/numerals, proofs/spelling
 
 pub const batch_size = 128
 
@@ -180,81 +180,4 @@ inline fn value_of_ten(top: u64, last: u64, hex: Bool) -> u32 {
 // Joins each pair of a word's parts, of which the earlier is the more significant.
 inline fn joined(parts: u64, bits: Int, earlier: u64, scale: u64) -> u64 {
   (parts & earlier) * scale + ((parts >> bits) & earlier)
-}
-
-// For each number in a batch, the bytes from `starts` to `ends` give way to the first `sizes` bytes
-// of two words.
-pub data Replacements {
-  starts: [Int; batch_size] = [0; batch_size],
-  ends: [Int; batch_size] = [0; batch_size],
-  sizes: [Int; batch_size] = [0; batch_size],
-  firsts: [u64; batch_size] = [0; batch_size],
-  seconds: [u64; batch_size] = [0; batch_size],
-}
-
-// Spells `values` like the numbers that were loaded from `starts`. One in hex keeps its width.
-pub simd fn Numerals.replace(
-  self,
-  bytes: [u8],
-  starts: [Size],
-  values: [u32],
-  edit new: Replacements,
-) {
-  require values.size == starts.size, starts.size <= batch_size
-
-  simd512.enable()
-  var too_long = 0, old_sizes: [Size; batch_size] = [0; batch_size]
-  for index in 0..starts.size {
-    first_bits = bits_before_blank(@firsts[index])
-    second_bits = if first_bits == 64 { bits_before_blank(@seconds[index]) } else { 0 }
-    too_long |= second_bits & 64
-    old_sizes[index] = (first_bits + second_bits) >> 3
-  }
-
-  if too_long != 0 {
-    for index, start in starts { old_sizes[index] = end_of(bytes, start) - start }
-  }
-
-  for index, start in starts {
-    // In hex, the 0x stays where it is, and so do any zeros before the last 8 digits.
-    hex = is_hex(@firsts[index])
-    end = start + old_sizes[index]
-    new.ends[index] = end
-    width = if hex { (old_sizes[index] - 2).clamp(1, 8) } else { 1 }
-    new.starts[index] = if hex { end - width } else { start }
-
-    top = if hex { 0 } else { values[index] / 100_000_000 }
-    digits = eight_digits(if hex { values[index] } else { values[index] % 100_000_000 }, hex)
-    zero_bits = (~digits & (digits -% 1)).count_ones() & 0x78
-    dropped_bits = if top > 0 { 0 } else { min(zero_bits, 64 - 8 * width) }
-    last = as_text(digits) >> (dropped_bits & 63)
-
-    top_bits = if top >= 10 { 16 } else if top > 0 { 8 } else { 0 }
-    top_text = (u64(top / 10) | (u64(top % 10) << 8) | 0x3030) >> (16 - top_bits)
-    new.firsts[index] = top_text | (last <<% top_bits)
-    new.seconds[index] = (last >> 1) >> (63 - top_bits)
-    new.sizes[index] = (top_bits + 64 - dropped_bits) >> 3
-  }
-}
-
-// Returns a digit in each byte. The number is split in halves, then quarters and then eighths. To
-// divide all the parts at once, it multiplies by a reciprocal that's exact enough for their range.
-// The product's whole part is the quotient, and its fraction gives the remainder.
-inline fn eight_digits(number: u32, hex: Bool) -> u64 {
-  high_four = if hex { number >> 16 } else { number / 10_000 }
-  low_four = if hex { number & 0xffff } else { number % 10_000 }
-  fours = u64(high_four) | (u64(low_four) << 32)
-
-  by_square = fours * if hex { 1 << 12 } else { 10_486 }
-  low_twos = (by_square & 0x000f_ffff_000f_ffff) * if hex { 256 } else { 100 }
-  twos = ((by_square >> 20) & 0x0000_00ff_0000_00ff) | ((low_twos >> 4) & 0x00ff_0000_00ff_0000)
-
-  by_radix = twos * if hex { 1 << 6 } else { 103 }
-  low_ones = (by_radix & 0x03ff_03ff_03ff_03ff) * if hex { 16 } else { 10 }
-  ((by_radix >> 10) & 0x000f_000f_000f_000f) | ((low_ones >> 2) & 0x0f00_0f00_0f00_0f00)
-}
-
-inline fn as_text(digits: u64) -> u64 {
-  letters = ((digits + 6 * each_byte) >> 4) & each_byte
-  digits + 0x30 * each_byte + letters * 39  // 39 takes what would follow '9' to 'a'.
 }

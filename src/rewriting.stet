@@ -21,6 +21,8 @@ pub fn Piece.rewritten<E>(self, size: Size, fill: fn(edit [u8]) fails E) -> List
   for first in 0..@gaps.size by batch_size {
     gaps = @gaps[first..].first_items(batch_size)
     for index, gap in gaps {
+      invariant every i in 0..index { found.is_loaded(i, buffer, starts[i]) }
+
       at += gap
       if gap == long_gap {
         at += @long_gaps[long_gaps_used] - long_gap

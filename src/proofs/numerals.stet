@@ -232,6 +232,7 @@ spec fn value_before(digits: [u8], hex: Bool, count: Int) -> Int {
 }
 
 proof fn last_ten_digits(digits: [u8], hex: Bool) {
+  claim if hex and value_of_digits(digits, 16) <= 0xffff_ffff { value_before(digits, hex, 8) == 0 }
   claim if digits.size <= 10 or value_of_digits(digits, radix_of(hex)) <= 0xffff_ffff {
     value_of_digits(digits, radix_of(hex)) == ten_digits(hex, back => digit_from_end(digits, back))
   }
