@@ -10,12 +10,12 @@ pub const batch_size = 128
 
 const each_byte: u64 = 0x0101_0101_0101_0101
 
-// Whether a number that fits in 32 bits starts here, and is followed by a blank, a newline or the
-// zeros that pad a buffer. The claims below are about such numbers.
+// Whether a number that fits in 32 bits starts here, and ends at a blank, a newline, the text's end
+// or the zeros that pad a buffer. The claims below are about such numbers.
 pub spec fn is_numeral_at(bytes: [u8], start: Int) -> Bool {
   0 <= start
     and start <= bytes.size
-    and bytes.get(word_end(bytes, start)) is some(' ' | '\t' | '\r' | '\n' | 0)
+    and (bytes.get(word_end(bytes, start)) else 0) is ' ' | '\t' | '\r' | '\n' | 0
     and value_of(word_at(bytes, start)) is some(value)
     and value <= 0xffff_ffff
 }

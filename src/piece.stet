@@ -9,7 +9,7 @@ import ./section { Section }
 import ./syntax { Marks }
 import ./tree { Role }
 
-part rewriting
+part rewriting, proofs/rewriting
 
 pub data Piece {
   section: Section,  // only the handles and fixups, since plain numbers are left in the text

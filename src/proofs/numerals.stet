@@ -8,7 +8,7 @@ spec fn radix_of(hex: Bool) -> Int {
 }
 
 // Byte `k` of two words.
-spec fn byte_in(first: u64, second: u64, k: Int) -> u8 {
+pub spec fn byte_in(first: u64, second: u64, k: Int) -> u8 {
   if k < 0 or k >= 16 { 0 } else if k < 8 { byte_of(first, k) } else { byte_of(second, k - 8) }
 }
 
@@ -268,7 +268,7 @@ proof fn lane_is_measured(bytes: [u8], start: Int, first_bits: Int, second_bits:
   prove every k in 0..16 { byte_in(first, second, k) == bytes[start + k] }
   prove every byte in word { digit_of(byte) < 36 }
   prove every byte in word { not is_blank(byte) }
-  prove is_blank(bytes[start + word.size])
+  prove word.size >= 16 or is_blank(bytes[start + word.size])
   prove is_hex(first) == (bytes[start + 1] == 'x')
   prove first_bits == 8 * min(word.size, 8)
 }
