@@ -75,6 +75,25 @@ test "each byte of a path counts toward its hash, and nothing around it does" {
   expect Set.of(hashes).size == count and others == hashes
 }
 
+// The proofs of reading and rewriting a piece take this for granted.
+test "a piece's places are those of its handles and fixups" (seed: u64, size: u8) {
+  text = odd_listings.valid(seed, size % 8)
+  var hashes = List<u64>()
+  found = read_piece(text, edit hashes) else panic("it's valid")
+  whole = listing.read(text)
+  var starts = List<Int>()
+  for at, span in whole.spans {
+    if whole.tree.roles[at] is not :number { starts.push(span.start) }
+  }
+
+  expect_places(found, text, starts)
+}
+
+fn expect_places(found: Piece, text: [u8], starts: [Int]) {
+  tested claim found.matches(text) and found.gaps.size == starts.size
+  tested claim every index, start in starts { found.start(index) == start }
+}
+
 fn expect_rewritten_as_plain(text: Str, shift: u32) {
   var hashes = List<u64>()
   found = read_piece(text, edit hashes) else panic("it's valid")

@@ -16,6 +16,8 @@ pub fn Source.size(self) -> Size {
 // Returns a checksum of what it read, to pass to `read_again`. Fails if the file has changed, since
 // what was learned of it earlier may no longer hold.
 pub fn Source.read(self, start: Size, edit room: [u8]) -> u64 {
+  claim if succeeds and self is :file(_, _) { result == crc.crc64(0, room) }
+
   @peek(start, edit room)
   :file(file, opened) = self else return 0  // A text in memory can't change.
   if file.stat() != opened { fail file.error(:changed) }
@@ -24,6 +26,8 @@ pub fn Source.read(self, start: Size, edit room: [u8]) -> u64 {
 
 // Fails unless it reads the same text as before. A file's size and time don't show every change.
 pub fn Source.read_again(self, start: Size, checksum: u64, edit room: [u8]) {
+  claim if succeeds and self is :file(_, _) { crc.crc64(0, room) == checksum }
+
   found = @read(start, edit room)
   if self is :file(file, _) and found != checksum { fail file.error(:changed) }
 }

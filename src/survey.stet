@@ -162,6 +162,21 @@ pub fn Survey.print<E: Copy>(self, print: concurrent fn([u8]) fails E) {
 }
 
 fn Survey.text_of(self, n: Size) -> List<u8> {
+  // It's the piece's text, which has passed its checksum, with the piece's own numbers in it.
+  claim if succeeds {
+    any Source.read_again(source, start, checksum, text) returned _ {
+      identical(source, @source)
+        and start == @cuts[n]
+        and start + text.size == @cuts[n + 1]
+        and checksum == @checksums[n]
+        and if not @has_moved {
+          result == text
+        } else if @pieces[n].matches(text) {
+          result == @pieces[n].new_text(text)
+        }
+    }
+  }
+
   size = @cuts[n + 1] - @cuts[n]
   if @has_moved {
     return @pieces[n].rewritten(size, (edit room) => @read_again(n, edit room))
