@@ -13,6 +13,13 @@ pub fn Source.size(self) -> Size {
   }
 }
 
+pub spec fn Source.ends_at(self, end: Int) -> Bool {
+  match self {
+    :memory(text) => end == text.value.size
+    :file(_, opened) => end == opened.size
+  }
+}
+
 // Returns a checksum of what it read, to pass to `read_again`. Fails if the file has changed, since
 // what was learned of it earlier may no longer hold.
 pub fn Source.read(self, start: Size, edit room: [u8]) -> u64 {
@@ -46,6 +53,9 @@ const search_size = 1024
 // piece but the first starts with a node's line.
 pub fn Source.cuts(self, piece_size: Size) -> List<Size> {
   require piece_size > 0
+  claim if succeeds {
+    result.size >= 2 and result[0] == 0 and @ends_at(result[result.size - 1])
+  }
 
   var cuts: List<Size> = [0], buffer = [u8(0); search_size]
   for start in piece_size..@size() by piece_size {

@@ -26,7 +26,9 @@ pub type Survey {
   pub readonly may_repeat_a_node: Bool,
   has_moved: Bool = false,
 }
-  // These hold after renumbering too.
+  // These hold after renumbering too. The pieces cover the whole text.
+  claim @cuts.size == @pieces.size + 1 and @checksums.size == @pieces.size
+  claim @cuts.first() == 0 and @cuts.last() is some(end) and @source.ends_at(end)
   claim handles.is_sound(@pieces)
   claim handles.is_highest(@pieces, @highest_handle)
 
@@ -34,6 +36,10 @@ type Malformed {}
 
 // Returns none if the listing is malformed. The seed is for hash tables.
 pub fn read(take source: Source, seed: u64, piece_size: Size = usual_piece_size) -> Survey? {
+  claim if succeeds and result is some(found) {
+    identical(found.source, old source) and not found.has_moved
+  }
+
   cuts = source.cuts(piece_size)
   firsts = List.filled_by((cuts.size - 1).ceil_div(batch_size), n => n * batch_size)
   batches = cores.map(
@@ -44,7 +50,14 @@ pub fn read(take source: Source, seed: u64, piece_size: Size = usual_piece_size)
   }
 
   var checksums = List<u64>(), pieces = List<Piece>(), hashes = List<PathHashes>()
-  for batch in take batches {
+  prove every n, batch in batches {
+    batch.pieces.size == min(batch_size, cuts.size - 1 - n * batch_size)
+      and batch.checksums.size == batch.pieces.size
+  }
+
+  for n, batch in take batches {
+    invariant pieces.size == min(n * batch_size, cuts.size - 1) and checksums.size == pieces.size
+
     checksums.extend(batch.checksums)
     pieces.append(take batch.pieces)
     hashes.push(take batch.hashes)
@@ -58,6 +71,10 @@ pub fn read(take source: Source, seed: u64, piece_size: Size = usual_piece_size)
 data Batch { checksums: List<u64>, pieces: List<Piece>, hashes: PathHashes }
 
 fn read_batch(source: Source, cuts: [Size], seed: u64) -> Batch {
+  claim if succeeds {
+    result.pieces.size == max(cuts.size - 1, 0) and result.checksums.size == result.pieces.size
+  }
+
   var reader = piece.Reader(seed)
   var text = Padded.of("")
   var checksums = List<u64>()
