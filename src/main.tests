@@ -129,6 +129,7 @@ test "bench reports on each size that it's given" with scenarios {
   with_tool(() => {
     outcome = run_command("bench --nodes 1 --nodes 10 --seed 7")
     expect outcome.exit_code == 0 and outcome.stderr == ""
+    expect outcome.stdout.starts_with("1 node:") and outcome.stdout.contains("\n\n10 nodes:")
     expect outcome.stdout.lines().filter(line => line.contains("agree"))
       == ["1 node: the routines agree on 8 overlays", "10 nodes: the routines agree on 8 overlays"]
   })

@@ -50,6 +50,7 @@ test "a piece is refused for what the vector code leaves open" {
     "a = 99999999999999999999",
     "phandle",
     "phandle// 1",
+    "phandle\n1",
     "linux,phandle = &1",
     `phandle = "1"`,
     "phandle = 1 1",

@@ -114,6 +114,15 @@ test "a byte that changes after the first reading is noticed, and isn't printed"
     == right[..right.find_bytes(["/a", "/b", "/c"][printed_nodes]) else 0].bytes
 }
 
+test "a file that grows or shrinks after the first reading isn't printed"
+    with Fs, Disk, FileInfo, FileControl = FakeDisk.new() {
+  io.save("overlay", three_nodes)
+  overlay = read_file("overlay") else panic("it's valid")
+  io.open_to_write("overlay").resize(three_nodes.size + each(1, -1, -three_nodes.size))
+  expect overlay.print(text => Output.add(text)) fails io.Error { reason: :changed, .. }
+  expect Output.add never called
+}
+
 // The cuts are chosen before the pieces are read, so the file may have changed in between.
 test "a piece that's cut off in mid-line is refused, though each half is valid alone" {
   (first, second) = each(("/a\nphandle = 1", "/b\n"), ("/a\n// see ", "/b\nphandle = 1\n"))

@@ -103,3 +103,15 @@ test "a number is marked if it may be too large" {
   number = each("0x100000000", "0x1000000000", "4000000000", "10000000000")
   expect marked("a = {number} 7", Marks.long_numbers) == [" 7"]
 }
+
+// One that's missed would be cut down to 32 bits, and might then pass for another node's handle.
+test "so is one that lies across the end of a block" {
+  number = each("0x100000000", "0x1000000000", "4294967296", "10000000000", "99999999999999999999")
+  for indent in 0..block_size {
+    line = "{" ".repeat(indent)}a = &{number} 7"
+    expect marked(line, Marks.long_numbers) == [" 7"]
+
+    // With more text, the next block is in the same lane.
+    expect marked("{line}\n{"\n".repeat(lane_count * block_size)}", Marks.long_numbers) == [" 7"]
+  }
+}
