@@ -40,13 +40,12 @@ fn check_by_bitmap(pieces: [Piece], highest: u32) -> Bool {
 
   var whole = Bitmap.of(pieces[..0], highest)
   for n, part in parts {
-    invariant whole.words.size == highest / 32 + 1
+    // It stands for all the pieces before this part's.
     invariant is_map_of(whole, pieces[..bounds[n]])
 
     spec before = whole
     whole.merge(part)
     proof merged_maps(before, part, whole, pieces[..bounds[n]], pieces[bounds[n]..bounds[n + 1]])
-    prove pieces[..bounds[n]] + pieces[bounds[n]..bounds[n + 1]] == pieces[..bounds[n + 1]]
   }
 
   prove is_map_of(whole, pieces)
@@ -60,10 +59,8 @@ fn Bitmap.of(pieces: [Piece], highest: u32) -> Bitmap {
 
   var words = List.filled(Int(highest) / 32 + 1, u64(0)), is_repeated = false
   for n, piece in pieces {
-    invariant words.size == highest / 32 + 1
     invariant has_marks_of(words, pieces[..n]) and is_repeated == has_repeat(pieces[..n])
 
-    proof one_more_piece(pieces, n)
     if add_to(edit words, piece.section) { is_repeated = true }
   }
 

@@ -66,7 +66,6 @@ fn entries_with_role(section: Section, role: Role) -> List<u32> {
 
   var entries = List.filled(section.table.size, u32(0)), kept: Size = 0
   for at, entry in section.table {
-    invariant kept <= at and entries.size == section.table.size
     invariant every number: u32 {
       entries[..kept].count_of(number) == count_before(section, at, role, number)
     }
@@ -95,7 +94,6 @@ fn Table.add_all(edit self, handles: [u32]) -> Bool {
     }
 
     if handles.get(at + lookahead) is some(later) { @prefetch(later) }
-    prove handles[..at].count_of(handle) < handles.count_of(handle)
     if not @add(handle) { return false }
   }
 

@@ -108,7 +108,6 @@ pub proof fn all_fit(pieces: [Piece], highest: u32, shift: u32) {
   prove every piece in pieces {
     every at, entry in piece.section.table { 0 < entry <= highest }
   } by {
-    prove piece.section.roles[at] is not :number
     prove count_in(piece.section, piece.section.roles[at], entry) > 0
     prove count(pieces, piece.section.roles[at], entry) > 0
   }

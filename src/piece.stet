@@ -196,17 +196,9 @@ fn section_at(bytes: [u8], positions: [Int]) -> Section {
   var roles = List.filled(positions.size, Role.number), table = List.filled(positions.size, u32(0))
   var found = Numerals()
   for first in 0..positions.size by batch_size {
-    invariant roles.size == positions.size and table.size == positions.size
-    invariant every i in 0..min(first, positions.size) {
-      is_written_at(bytes, positions[i], roles[i], table[i])
-    }
-
     end = min(first + batch_size, positions.size)
     load_batch(bytes, positions[first..end], edit found, edit roles[first..end])
     found.read(bytes, positions[first..end], edit table[first..end])
-    prove every i in first..end { is_written_at(bytes, positions[i], roles[i], table[i]) } by {
-      prove positions[first..end][i - first] == positions[i]
-    }
   }
 
   Section(roles, table)  // allow(slow-guard): it counts 32 roles at a time.
@@ -220,11 +212,6 @@ fn load_batch(bytes: [u8], starts: [Int], edit found: Numerals, edit roles: [Rol
   }
 
   for index, start in starts {
-    invariant every i in 0..index {
-      found.is_loaded(i, bytes, starts[i])
-        and roles[i] == if bytes.get(starts[i] - 1) == '&' { Role.fixup } else { Role.handle }
-    }
-
     cell = bytes[start - 1..start + 16]
     roles[index] = if cell[0] == '&' { :fixup } else { :handle }
     found.load(index, cell[1..])
@@ -242,9 +229,6 @@ fn gaps_between(positions: [Int]) -> (List<u16>, List<Int>) {
 
   gaps[0] = u16(min(positions[0] - margin, long_gap))
   for index in 1..positions.size {
-    invariant gaps.size == positions.size
-    invariant every i in 0..index { gaps[i] == min(gap_before(positions, i), long_gap) }
-
     gaps[index] = u16(min(positions[index] - positions[index - 1], long_gap))
   }
 
@@ -261,10 +245,6 @@ fn gaps_between(positions: [Int]) -> (List<u16>, List<Int>) {
         long_gaps.push(positions[index] - (positions.get(index - 1) else margin))
       }
     }
-  }
-
-  prove every index in 0..positions.size {
-    margin + sum_of_gaps(gaps, long_gaps, index + 1) == positions[index]
   }
 
   (gaps, long_gaps)

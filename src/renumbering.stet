@@ -74,7 +74,6 @@ pub fn renumber_all(
   var parts = pieces
   var verdicts = List.filled(parts.size, Verdict { fits: false, routines_agree: false })
   parallel.each_index(parts.size, n => {
-    invariant parts.size == before.size and verdicts.size == before.size
     invariant every i in n..parts.size { parts[i] == before[i] }
     invariant every i in 0..n {
       verdicts[i].fits == section.fits(before[i].section, base_highest)

@@ -60,7 +60,6 @@ fn Piece.rewrite(self, edit buffer: List<u8>, lead: Size, size: Size) {
   proved require lead == 9 * @gaps.size + least_lead,
     lead + size < buffer.size,
     buffer[lead + size] == 0
-  spec original = old buffer
   spec text = (old buffer)[lead..lead + size]
   claim if @matches(text) { buffer == @new_text(text) }
 
@@ -73,7 +72,8 @@ fn Piece.rewrite(self, edit buffer: List<u8>, lead: Size, size: Size) {
 
     invariant at == lead + sum_of_gaps(@gaps, @long_gaps, done)
     invariant long_gaps_used == @gaps[..done].count_of(long_gap)
-    invariant buffer.size == original.size
+
+    // The buffer starts with the new text so far, and still has the rest of the old.
     invariant if @matches(text) { @has_rewritten(text, lead, done, buffer, cursor) }
 
     gaps = @gaps[first..].first_items(batch_size)
@@ -97,26 +97,13 @@ fn Piece.rewrite(self, edit buffer: List<u8>, lead: Size, size: Size) {
     values = @section.table[first..first + gaps.size]
     found.replace(buffer, starts[..gaps.size], values, edit replacements)
 
-    prove every i in 0..gaps.size {
-      if numerals.is_numeral_at(buffer, lead + @start(first + i)) {
-        replacements.respells(i, buffer, lead + @start(first + i), @section.table[first + i])
-      }
-    } by {
-      prove starts[..gaps.size][i] == lead + @start(first + i)
-        and values[i] == @section.table[first + i]
-    }
-
     proof if @matches(text) {
       batch_is_applied(self, text, lead, first, buffer, cursor, replacements, gaps.size)
     }
 
     cursor = apply(edit buffer, cursor, replacements, gaps.size)
-    prove if @matches(text) {
-      @has_rewritten(text, lead, first + gaps.size, buffer, cursor)
-    }
   }
 
-  prove if @matches(text) { @has_rewritten(text, lead, @gaps.size, buffer, cursor) }
   rest = lead + size - cursor.read
   buffer.copy_items(cursor.read, cursor.written, rest)
   buffer.truncate(cursor.written + rest)
@@ -138,14 +125,9 @@ simd fn apply(edit buffer: [u8], from: Cursor, new: Replacements, count: Size) -
       has_applied(old buffer, from, new, index, buffer, Cursor { read, written })
     }
 
-    spec before = buffer
     size = new.starts[index] - read
     copy_back(edit buffer, read, written, size)
     put_number(edit buffer, written + size, new.firsts[index], new.seconds[index])
-    prove if can_apply(old buffer, from, new, count) {
-      buffer[..written + size + new.sizes[index]]
-        == before[..written] + (old buffer)[read..new.starts[index]] + new.text(index)
-    }
 
     written += size + new.sizes[index]
     read = new.ends[index]

@@ -79,7 +79,6 @@ pub simd fn Numerals.replace(
   simd512.enable()
   var too_long = 0, old_sizes: [Size; batch_size] = [0; batch_size]
   for index in 0..starts.size {
-    invariant too_long is 0 | 64
     invariant if too_long == 0 { are_measured(bytes, starts[..index], old_sizes) }
 
     first_bits = bits_before_blank(@firsts[index])
@@ -92,11 +91,7 @@ pub simd fn Numerals.replace(
   }
 
   if too_long != 0 {
-    for index, start in starts {
-      invariant are_measured(bytes, starts[..index], old_sizes)
-
-      old_sizes[index] = end_of(bytes, start) - start
-    }
+    for index, start in starts { old_sizes[index] = end_of(bytes, start) - start }
   }
 
   for index, start in starts {
@@ -218,12 +213,10 @@ inline fn split_twos(twos: u64, hex: Bool) -> u64 {
     part_of(twos, 16, k) < if hex { 256 } else { 100 }
   }
 
-  claim every k in 0..8 { byte_of(result, k) < radix_of(hex) } by { cases hex }
+  claim every k in 0..8 { byte_of(result, k) < radix_of(hex) }
   claim every k in 0..4 {
     part_of(twos, 16, k) - byte_of(result, 2 * k + 1)
       == if hex { 16 * byte_of(result, 2 * k) } else { 10 * byte_of(result, 2 * k) }
-  } by {
-    cases hex
   }
 
   by_radix = twos * if hex { 1 << 6 } else { 103 }

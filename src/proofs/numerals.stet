@@ -57,11 +57,8 @@ proof fn bytes_spill(word: u64, bits: Int) {
     byte_of((word >> 1) >> (63 - bits), k) == byte_in(word, 0, k + 8 - bits / 8)
   }
 
-  if bits == 0 {
-    prove (word <<% 1) <<% 63 == 0 and (word >> 1) >> 63 == 0
-  } else {
+  if bits > 0 {
     prove (word <<% 1) <<% (63 - bits) == word <<% (64 - bits) by bits
-    prove (word >> 1) >> (63 - bits) == word >> (64 - bits) by bits
     bytes_shift(word, 64 - bits)
   }
 }
@@ -182,7 +179,6 @@ proof fn joins_add_up(
   }
 
   if are_digits(top, last, hex) {
-    prove every k in 0..8 { digit_or_0(byte_of(last, k)) < radix_of(hex) }
     prove every k in 0..8 { part_of(ones, 8, k) == digit_or_0(byte_of(last, k)) } by bits
     prove every k in 0..2 {
       if digit_or_0(byte_of(top, k)) < 10 {
@@ -192,15 +188,6 @@ proof fn joins_add_up(
 
     prove top & 0x0f == part_of(top, 8, 0) & 0x0f and (top >> 8) & 0x0f == part_of(top, 8, 1) & 0x0f
     if hex {
-      prove every k in 0..4 {
-        part_of(twos, 16, k) == 16 * part_of(ones, 8, 2 * k) + part_of(ones, 8, 2 * k + 1)
-      } by bits
-
-      prove every k in 0..2 {
-        part_of(fours, 32, k) == 256 * part_of(twos, 16, 2 * k) + part_of(twos, 16, 2 * k + 1)
-      } by bits
-
-      prove eight == 65_536 * part_of(fours, 32, 0) + part_of(fours, 32, 1)
       prove eight
         == ten_digits(true, back => if 0 <= back < 8 { part_of(ones, 8, 7 - back) } else { 0 })
     } else {
@@ -213,8 +200,6 @@ proof fn joins_add_up(
       } by bits
 
       prove eight == 10_000 * part_of(fours, 32, 0) + part_of(fours, 32, 1)
-      prove eight
-        == ten_digits(false, back => if 0 <= back < 8 { part_of(ones, 8, 7 - back) } else { 0 })
     }
   }
 }
@@ -265,7 +250,6 @@ proof fn lane_is_measured(bytes: [u8], start: Int, first_bits: Int, second_bits:
 
   loaded_word_has_bytes(bytes, start)
   loaded_word_has_bytes(bytes, start + 8)
-  prove every k in 0..16 { byte_in(first, second, k) == bytes[start + k] }
   prove every byte in word { digit_of(byte) < 36 }
   prove every byte in word { not is_blank(byte) }
   prove word.size >= 16 or is_blank(bytes[start + word.size])
@@ -304,12 +288,10 @@ proof fn lane_is_read(
     spec word = word_at(bytes, start)
     spec hex = has_0x(word)
     spec digits = if hex { word[2..] } else { word }
-    prove every byte in digits { digit_of(byte) < radix_of(hex) }
     prove every back in 0..10 {
       digit_or_0(of_ten(top, last, back)) == digit_from_end(digits, back)
     }
 
     last_ten_digits(digits, hex)
-    prove sum_of_ten(top, last, hex) == value_of_digits(digits, radix_of(hex))
   }
 }

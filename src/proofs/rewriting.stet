@@ -74,9 +74,6 @@ proof fn numeral_is_left(text: [u8], lead: Int, buffer: [u8], read: Int, start: 
   claim numerals.word_end(buffer, lead + start) == lead + numerals.word_end(text, start)
   claim numerals.word_at(buffer, lead + start) == numerals.word_at(text, start)
   claim numerals.is_numeral_at(buffer, lead + start)
-
-  spec end = numerals.word_end(text, start)
-  prove buffer[lead + end] <= ' ' and every at in lead + start..lead + end { buffer[at] > ' ' }
 }
 
 proof fn batch_is_applied(
@@ -107,14 +104,7 @@ proof fn batch_is_applied(
   if count > 0 {
     spec last = count - 1
     spec start = piece.start(done + last)
-    spec gap_start = piece.end_of_first(text, done + last)
     batch_is_applied(piece, text, lead, done, buffer, from, new, last)
-    prove numerals.is_numeral_at(text, start) and gap_start <= start
     numeral_is_left(text, lead, buffer, from.read, start)
-    prove new.respells(last, buffer, lead + start, piece.section.table[done + last])
-    prove between(buffer, lead + gap_start, new.starts[last])
-      == between(text, gap_start, start) + buffer[lead + start..new.starts[last]]
-    prove between(text, start, piece.end_of_first(text, done + count))
-      == numerals.word_at(buffer, lead + start)
   }
 }

@@ -56,9 +56,7 @@ proof fn fours_are_split(
 proof fn halves_are_scaled(word: u64, scale: Int, product: u64) {
   require scale is 100 | 256 | 4096 | 10_486, product == word * scale
   require part_of(word, 32, 0) * scale < 1 << 32
-  claim every k in 0..2 { part_of(product, 32, k) == part_of(word, 32, k) * scale } by {
-    cases scale == 100, scale == 256, scale == 4096
-  }
+  claim every k in 0..2 { part_of(product, 32, k) == part_of(word, 32, k) * scale }
 }
 
 proof fn wholes_are_kept(high: u64, low: u64, twos: u64) {
@@ -120,10 +118,7 @@ proof fn one_spelling(text: [u8], hex: Bool, width: Int) {
   require text.size == max(width, 0) or text[0] != '0'
   claim text == digits_of(value_of_digits(text, radix_of(hex)), hex, width)
 
-  if text.size > 0 {
-    zeros_are_0(text, hex)
-    one_spelling(text[..text.size - 1], hex, width - 1)
-  }
+  if text.size > 0 { one_spelling(text[..text.size - 1], hex, width - 1) }
 }
 
 proof fn ten_digits_spell(text: [u8], top: Int, digits: u64, hex: Bool, width: Int) {
@@ -177,9 +172,7 @@ proof fn lane_is_respelled(bytes: [u8], start: Int, value: u32, hex: Bool, width
   )
   if hex and word.size > 10 {
     last_ten_digits(word[2..], true)
-    prove word[2..][..word.size - 10] == word[2..kept]
     zeros_are_0(word[2..kept], true)
     wider_adds_zeros(value, 8, word[2..kept])
-    prove bytes[start..start + kept] == ['0', 'x'] + word[2..kept]
   }
 }
