@@ -13,6 +13,7 @@
 4. Every local fixup points at the same node afterward as it did before.
 5. Nothing in the overlay changes but its handles and local fixups.
 6. Handles inside the base are never changed.
+7. Only text that has been checked is printed, even if the overlay's file changes meanwhile.
 
 ## Other rules
 - The base and the overlay are held to the same format. The first mistake that's found is reported as `FILE:LINE:COLUMN`.

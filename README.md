@@ -49,15 +49,38 @@ A listing is UTF-8 text, with one node or property on each line. Numbers have 32
 
 ## What's proved
 
-For the handles and fixups of any overlay, once they've been read, and any highest handle of a base:
+The proofs start from the *places* in a listing's text where its handles and fixups were found. Finding those is only tested.
 
+**Reading**
+- Each handle and fixup has the value of the number that's written at its place, in decimal or hex. This takes for granted that a well-formed 32-bit number is there.
+- The handles and fixups pass `renumber`'s check exactly when each handle is valid and belongs to one node, and each fixup points at one of them. The same is proved of the plain version of that check.
+- The number that the overlay is moved by is the highest of the base's handles, or 0 if it has none.
+- In `bench`, a tree's table has every handle and fixup, in order, and no plain number.
+
+**Renumbering**
 - The remap gives the same numbers as the walk, and rejects the same ones. Neither crashes or hangs.
-- Every renumbered handle is above the base's highest, and is at most 0xfffffffe.
-- They're rejected exactly when shifting them would take one past 0xfffffffe.
-- Two of them are equal afterward exactly when they were before, even if they're in different pieces. So each handle still belongs to one node, and every local fixup points at the same node as before.
+- The routines are found to agree exactly when they gave the same answer for every piece. Whatever a faulty one answers for a piece, the walk's numbers are used.
+- The whole overlay is rejected exactly when a handle would go past 0xfffffffe. Otherwise every handle and fixup, in every piece, goes up by the same amount.
+- Every renumbered handle is above all of the base's, is at most 0xfffffffe, and belongs to one node. Every local fixup points at the same node as before, whichever piece that's in.
+- Once both listings have been read, `renumber` starts printing the overlay exactly when it fits, and only succeeds if it finishes. What it prints from is the overlay that it read, moved above the base that it read.
+
+**Writing**
+- A piece's new text is its old text with the new number at each place, and no other byte changed. This takes for granted that each place has a well-formed 32-bit number, which ends before the next.
+- A new number reads back as itself, and one in hex stays in hex and is no narrower.
 
 The compiler checks that the program writes to no file but its output, so the base isn't changed.
 
-Reading a listing's text, finding the base's highest handle, putting the pieces' results together, and writing the new numbers back while leaving the rest alone are only tested, against a plain version on generated listings. So is `renumber`'s check that handles are valid and distinct, and that each fixup points at one of them. The plain version of that check is proved to accept exactly those.
+### Checked on every run
 
-The command line and the benchmark are only tested too. So is refusing the table-driven routine, by putting faulty ones in its place.
+- The two routines give the same answer.
+- Each piece of a large overlay has the same CRC-64 when it's read again as it had at first, before any of that piece is printed. That catches an accidental change, but not one that's crafted to keep the checksum.
+
+### Only tested
+
+These are compared with a plain version, on generated and damaged listings:
+
+- Cutting a listing into pieces, checking its syntax, and noticing a node that's listed twice.
+- Finding the place of every handle and fixup and of nothing else, and telling when a node repeats its own handle. That includes what the proofs above take for granted.
+- Keeping each piece with its own part of the text, and printing the pieces in order.
+
+The messages, the exit codes, the rest of the command line and the benchmark are only tested too. Apart from the two routines, no code is proved never to crash or hang.
