@@ -81,6 +81,6 @@ These are compared with a plain version, on generated and damaged listings:
 
 - Cutting a listing into pieces, checking its syntax, and noticing a node that's listed twice.
 - Finding the place of every handle and fixup and of nothing else, and telling when a node repeats its own handle. That includes what the proofs above take for granted.
-- Keeping each piece with its own part of the text, and printing the pieces in order.
+- Keeping each piece with its own part of the text.
 
-The messages, the exit codes, the rest of the command line and the benchmark are only tested too. Apart from the two routines, no code is proved never to crash or hang.
+Opening the files, printing the pieces in order, the messages, the exit codes and the benchmark are only tested too. Apart from the two routines, no code is proved never to crash or hang.
