@@ -43,6 +43,18 @@ cp overlay in_place
 "$PROGRAM" renumber base in_place 1<> in_place
 cmp expected in_place
 
+# A shorter text would leave the end of the old one in the file, with its old fixups.
+printf '/a\nphandle = 00000001\nx = &1\n' > padded
+cp padded in_place
+expect_exit 3 sh -c '"$PROGRAM" renumber in_place in_place 1<> in_place'
+expect_text err 'shorter'
+cmp padded in_place
+
+# After >, the shell has emptied the file before the tool can read it.
+expect_exit 2 sh -c '"$PROGRAM" renumber in_place padded > in_place'
+expect_text err 'is empty'
+test ! -s in_place
+
 # A mistake at the very end is reported like any other, and nothing is printed.
 expect_mistake() {
   { cat overlay; printf "$1"; } > bad
