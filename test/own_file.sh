@@ -1,0 +1,59 @@
+#!/bin/sh
+# Sends $PROGRAM's output to one of its own listings, in every combination of the ways below. The
+# file has to end up with just the right text, or else the tool has to fail and write nothing.
+set -eu
+
+# Prints $nodes nodes, whose handles start just above $2 and are written in the format $1.
+listing() {
+  awk -v nodes="$nodes" -v format="$1" -v above="$2" 'BEGIN {
+    for (n = 1; n <= nodes; n++) {
+      printf "/soc/device@%x\n  phandle = " format "\n  link = &" format "\n", n, n + above, 1 + above
+    }
+  }'
+}
+
+# Runs renumber with the redirection $1 to the file $2, by its own name and through each kind of
+# link. The exit code has to be $3, and the file has to have the text of $4.
+expect() {
+  for name in "$2" hard_link soft_link; do
+    cp old_base base
+    cp old_overlay overlay
+    ln -f "$2" hard_link
+    ln -sf "$2" soft_link
+    code=0
+    sh -c "\"\$PROGRAM\" renumber base overlay $1 $name" 2> err || code=$?
+    if [ $code != "$3" ] || ! cmp -s "$4" "$2"; then
+      echo "$nodes nodes as $format, shifted by $shift, $1 $name: expected exit code $3 and" \
+        "the text of $4, but got $code: $(cat err)"
+      exit 1
+    fi
+  done
+}
+
+: > nothing
+for nodes in 1 30000; do  # The larger is over 1 MiB.
+  for format in %d %02d %06d %012d 0x%x 0x%08x; do
+    listing $format 0 > old_overlay
+    for shift in 1 9 100000; do
+      printf '/\nphandle = %d\n' $shift > old_base
+      case $format in
+        0x*) listing $format $shift ;;
+        *) listing %d $shift ;;
+      esac > renumbered
+      cat old_base renumbered > merged
+
+      expect '>' base 2 nothing
+      expect '>' overlay 2 nothing
+      expect '>>' base 0 merged
+      if [ "$(wc -c < renumbered)" -lt "$(wc -c < old_overlay)" ]; then
+        expect '1<>' overlay 3 old_overlay
+      else
+        expect '1<>' overlay 0 renumbered
+      fi
+    done
+  done
+done
+
+# An empty listing is valid anywhere else, and a device isn't spoiled by being written to.
+"$PROGRAM" renumber nothing nothing > out
+"$PROGRAM" renumber /dev/null /dev/null > /dev/null
