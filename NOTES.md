@@ -23,7 +23,9 @@
 - A comment that follows a path or a number needs a blank before its `//`.
 - A decimal number with leading zeros is still decimal. When it's renumbered it loses them, while one in hex keeps its width and is written in lower case.
 - A base with no handles counts as having a highest handle of 0, so the overlay comes out unchanged.
-- An overlay file of over 1 MiB is read once to check it, and again as it's printed. If its size, its time or any text that's still to be printed changes in between, or during the printing, `renumber` stops with exit code 2. Its output may then be incomplete, but what it has printed is right. If the output is going to the overlay's own file, that's read whole first.
+- An overlay file of over 1 MiB is read once to check it, and again as it's printed. If its size, its time or any text that's still to be printed changes in between, or during the printing, `renumber` stops with exit code 2. Its output may then be incomplete, but what it has printed is right.
+- The output may go to the overlay's own file by `1<>`, and that's then read whole first. If the new text is shorter than the old, it would leave the old one's end behind, so nothing is written and the exit code is 3.
+- A listing that's empty, and is the file that the output goes to, gives exit code 2. That's what `> FILE` leaves, and the listing is lost by then. So a base that's added to by `>>` has to start out with a line, such as `/`.
 - A plain number that refers to the base isn't checked against the base.
 - Before `bench` times anything, it also compares the routines with a base that leaves just enough room for each overlay, and with one that leaves too little.
 - `bench --nodes` goes up to 2,147,483,647, so that the generated handles always fit. Memory runs out well before that, at about 650 MB for each million nodes.

@@ -14,7 +14,7 @@ Both commands run both routines, and refuse the table-driven one if they disagre
     tmp/main bench
     tmp/main bench --nodes 2000 --nodes 50000 --seed 7
 
-`renumber` prints the overlay with the base's highest handle added to each handle and local fixup. The rest of the text, comments included, stays as it was.
+`renumber` prints the overlay with the base's highest handle added to each handle and local fixup. The rest of the text, comments included, stays as it was. Don't send the output to either listing with `>`, since the shell empties that file before the tool can read it.
 
 It reads the listings in pieces, on all cores, and runs the routines on each piece's handles and fixups, without its plain numbers. On 4 cores with AVX-512, two listings of 2 million nodes and 290 MB each take about 0.15 s and 50 MB, or 0.2 s if the output goes to a file. A listing that comes through a pipe is held in memory. A malformed one is too, and takes a second or two at that size, since a slower reader finds the mistake.
 
@@ -31,8 +31,8 @@ Only the renumbering is timed. Reading the listings, which includes filling in t
 |-|-|
 | 0 | Success. |
 | 1 | The overlay is rejected, since a handle would exceed 0xfffffffe. None of it is printed. |
-| 2 | The command line is wrong, or a listing is unreadable or malformed. Or an overlay of over 1 MiB changed before all of it was printed. |
-| 3 | The output couldn't be written. |
+| 2 | The command line is wrong, or a listing is unreadable, malformed or was emptied by `>`. Or an overlay of over 1 MiB changed before all of it was printed. |
+| 3 | The output couldn't be written, or is going to the overlay's own file and is too short to replace it. |
 | 4 | The routines disagree. `renumber` goes by the plain walk, and `bench` stops. |
 
 ## The listing format
@@ -62,7 +62,7 @@ The proofs start from the *places* in a listing's text where its handles and fix
 - The routines are found to agree exactly when they gave the same answer for every piece. Whatever a faulty one answers for a piece, the walk's numbers are used.
 - The whole overlay is rejected exactly when a handle would go past 0xfffffffe. Otherwise every handle and fixup, in every piece, goes up by the same amount.
 - Every renumbered handle is above all of the base's, is at most 0xfffffffe, and belongs to one node. Every local fixup points at the same node as before, whichever piece that's in.
-- Once both listings have been read, `renumber` starts printing the overlay exactly when it fits, and only succeeds if it finishes. What it prints from is the overlay that it read, moved above the base that it read.
+- Once both listings have been read, `renumber` starts printing the overlay exactly when it fits, though it may refuse to print over the overlay's own file. It only succeeds if it finishes. What it prints from is the overlay that it read, moved above the base that it read.
 
 **Writing**
 - A piece's new text is its old text with the new number at each place, and no other byte changed. This takes for granted that each place has a well-formed 32-bit number, which ends before the next.

@@ -43,6 +43,14 @@ data Failure { problem: Problem, message: Text }
 const small_file_size = 1 << 20
 
 fn read_listing(file: cli.File) -> Survey {
+  if size_if_output(file.path()) == 0 {
+    fail Failure {
+      problem: :bad_input,
+      message: "{file.text()} is empty, and the output is going to it. "
+        + "A shell's > empties a file before it can be read",
+    }
+  }
+
   seed = Random.bytes(8).load_le64(0)
 
   // If a large file is unreadable, malformed or changing, reading it whole will say so, or succeed.
@@ -56,8 +64,8 @@ fn read_large_listing(path: Path, seed: u64) -> Survey? {
   stat = try io.stat(path)
   if stat.kind is not :file or stat.size <= small_file_size { return none }
 
-  // The output may be going to this very file.
-  if io.is_same_file(path, "/dev/stdout") catch _ { false } { return none }
+  // Printing would change it before its second reading.
+  if size_if_output(path) is not none { return none }
 
   found = try survey.read(:file(io.open(path), stat), seed)
   if found.may_repeat_a_node { none } else { found }
@@ -78,6 +86,31 @@ fn read_whole_listing(file: cli.File, seed: u64) -> Survey {
   }
 
   found else panic("the fast reader should accept whatever the plain one does")
+}
+
+// Returns none unless this is a regular file, and the output is going to it.
+fn size_if_output(path: Path) -> Int? {
+  is_output = io.is_same_file(path, "/dev/stdout") catch _ { false }
+  if not is_output { return none }
+  stat = try (io.stat(path) catch _ { none })
+  if stat.kind is :file { stat.size } else { none }
+}
+
+// Printing over the overlay's own file doesn't cut it short, so the new text has to cover the old.
+fn check_covers_old_text(file: cli.File, moved: Survey) {
+  claim if fails {
+    any size_if_output(_) returned size { size is not none }
+  }
+
+  old_size = size_if_output(file.path()) else return
+  new_size = moved.printed_size() catch e { fail unreadable(e) }
+  if new_size < old_size {
+    fail Failure {
+      problem: :lost_output,
+      message: "{file.text()} is unchanged, since its new text is shorter, and would leave the end "
+        + "of the old. Send the output to another file",
+    }
+  }
 }
 
 fn unreadable(error: io.Error) -> Failure { Failure { problem: :bad_input, message: "{error}" } }
@@ -108,14 +141,18 @@ fn renumber(
   claim Survey.print.calls.size <= 1
   claim if succeeds { Survey.print returned _ }
 
-  // Once both listings have been read, it only prints nothing if there's no room for the overlay.
-  claim read_listing failed _ or Survey.print called or any read_listing(first) returned base {
-    any read_listing(second) returned overlay {
-      identical(first, base_file)
-        and identical(second, overlay_file)
-        and not survey.fits(overlay, base.highest_handle)
+  // Once both listings have been read, it only prints nothing if there's no room for the overlay,
+  // or that would spoil the overlay's own file.
+  claim read_listing failed _
+    or check_covers_old_text failed _
+    or Survey.print called
+    or any read_listing(first) returned base {
+      any read_listing(second) returned overlay {
+        identical(first, base_file)
+          and identical(second, overlay_file)
+          and not survey.fits(overlay, base.highest_handle)
+      }
     }
-  }
 
   base_highest = read_listing(base_file).highest_handle
   overlay = read_listing(overlay_file)
@@ -123,6 +160,7 @@ fn renumber(
 
   outcome = overlay.renumber(base_highest, fast)
   if outcome.overlay is some(moved) {
+    check_covers_old_text(overlay_file, moved)
     moved.print(text => print(text)) catch io.Error(e) { fail unreadable(e) }
     if not outcome.routines_agree { fail disagreement("the output is the plain walk's") }
   } else {
