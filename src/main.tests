@@ -84,6 +84,15 @@ test "a listing that repeats a node, or isn't UTF-8, is refused" with scenarios 
   })
 }
 
+test "a byte that isn't UTF-8 is reported where it is" with scenarios {
+  with_tool(() => {
+    // This is é in Latin-1, or else the start of a character that's cut off.
+    write_file("bad", concat(["/a\n  // é caf", [u8(0xe9)], each("", "\n/b\n")]))
+    expect run_command("renumber {each("bad overlay", "base bad")}")
+      == failure(2, "bad:2:11: expected UTF-8 text")
+  })
+}
+
 // A node for the model below. Its handle comes from its position, so that no two are the same.
 data ModelNode { has_handle: Bool, number: u32, target: u8 }
 
