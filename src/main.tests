@@ -1,5 +1,6 @@
 // These tests run the real main on a simulated machine.
 import server/scenarios { CommandResult, read_file, run_command, start_command, write_file }
+import ./odd_listings
 
 const sample_base: [u8] = embed "../samples/base.tree"
 const sample_overlay: [u8] = embed "../samples/overlay.tree"
@@ -90,6 +91,24 @@ test "a byte that isn't UTF-8 is reported where it is" with scenarios {
     write_file("bad", concat(["/a\n  // é caf", [u8(0xe9)], each("", "\n/b\n")]))
     expect run_command("renumber {each("bad overlay", "base bad")}")
       == failure(2, "bad:2:11: expected UTF-8 text")
+  })
+}
+
+test "whatever is wrong with a listing, the message names a place in it" (
+  seed: u64,
+  size: u8,
+  extra: List<u8>,
+) with scenarios {
+  text = odd_listings.damaged(seed, size % 4) + extra
+  with_tool(() => {
+    write_file("bad", text)
+    outcome = run_command("renumber bad base")
+    if outcome.exit_code == 0 { return }
+
+    expect outcome.exit_code == 2 and outcome.stderr.starts_with("phandles: bad:")
+    place = outcome.stderr.split(':').filter_map(part => part.to_int())
+    line = text.split('\n').get(place[0] - 1) else panic("there's no such line")
+    expect 1 <= place[1] <= line.utf8_lossy().char_count() + 1
   })
 }
 
