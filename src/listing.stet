@@ -20,6 +20,14 @@ pub data Span { start: Size, end: Size }
 
 pub data Listing { tree: Tree, spans: List<Span> }
 
+pub fn decode(take bytes: List<u8>) -> Text fails scan.ParseError {
+  if bytes.find_invalid_utf8() is some(at) {
+    fail scan.new(bytes[..at].utf8_lossy()).error_at(at, "expected UTF-8 text")
+  }
+
+  bytes.into_text() else panic("it was just checked")
+}
+
 pub fn read(text: Str) -> Listing fails scan.ParseError {
   var reader = Reader { input: scan.new(text) }
   while not reader.input.is_at_end() { reader.read_line() }

@@ -1,6 +1,7 @@
 // The command line: reads the files, prints the results and chooses the exit code.
 import cli
 import io
+import scan
 import system
 import ./benchmark
 import ./generator { NodeCount }
@@ -72,17 +73,13 @@ fn read_large_listing(path: Path, seed: u64) -> Survey? {
 }
 
 fn read_whole_listing(file: cli.File, seed: u64) -> Survey {
-  text = Frozen.of(io.read_text(file.path()))
+  bytes = io.read(file.path())
+  text = Frozen.of(listing.decode(bytes) catch e { fail malformed(file, e) })
   found = survey.read(:memory(text), seed)
 
   // Only the plain reader can say which mistake comes first, and where it is.
   if found?.may_repeat_a_node else true {
-    _ = listing.read(text.value) catch e {
-      fail Failure {
-        problem: :bad_input,
-        message: "{file.text()}:{e.line}:{e.column}: {e.message}",
-      }
-    }
+    _ = listing.read(text.value) catch e { fail malformed(file, e) }
   }
 
   found else panic("the fast reader should accept whatever the plain one does")
@@ -110,6 +107,13 @@ fn check_covers_old_text(file: cli.File, moved: Survey) {
       message: "{file.text()} is unchanged, since its new text is shorter, and would leave the end "
         + "of the old. Send the output to another file",
     }
+  }
+}
+
+fn malformed(file: cli.File, mistake: scan.ParseError) -> Failure {
+  Failure {
+    problem: :bad_input,
+    message: "{file.text()}:{mistake.line}:{mistake.column}: {mistake.message}",
   }
 }
 
