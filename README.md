@@ -34,6 +34,7 @@ Only the renumbering is timed. Reading the listings, which includes filling in t
 | 2 | The command line is wrong, or a listing is unreadable, malformed or was emptied by `>`. Or an overlay of over 1 MiB changed before all of it was printed. |
 | 3 | The output couldn't be written, or is going to the overlay's own file and is too short to replace it. |
 | 4 | The routines disagree. `renumber` goes by the plain walk, and `bench` stops. |
+| 141 | The output's reader went away, as after `\| head`. |
 
 ## The listing format
 
@@ -68,7 +69,7 @@ The proofs start from the *places* in a listing's text where its handles and fix
 - A piece's new text is its old text with the new number at each place, and no other byte changed. This takes for granted that each place has a well-formed 32-bit number, which ends before the next.
 - A new number reads back as itself, and one in hex stays in hex and is no narrower.
 
-The compiler checks that the program writes to no file but its output, so the base isn't changed.
+The compiler checks that the program writes to no file but its output, so the base isn't changed unless you send the output there.
 
 ### Checked on every run
 
@@ -83,4 +84,4 @@ These are compared with a plain version, on generated and damaged listings:
 - Finding the place of every handle and fixup and of nothing else, and telling when a node repeats its own handle. That includes what the proofs above take for granted.
 - Keeping each piece with its own part of the text.
 
-Opening the files, printing the pieces in order, the messages, the exit codes and the benchmark are only tested too. Apart from the two routines, no code is proved never to crash or hang.
+Opening the files, noticing that the output is going to one of them, printing the pieces in order, the messages, the exit codes and the benchmark are only tested too. Apart from the two routines, no code is proved never to crash or hang.
