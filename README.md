@@ -48,6 +48,13 @@ Only the renumbering is timed. Reading the listings, which includes filling in t
 
 A listing is UTF-8 text, with one node or property on each line. Numbers have 32 bits, and are decimal or start with `0x`. Write `&` before each reference to a handle in the same listing, since a plain number is never changed.
 
+## Before you merge
+
+`renumber` accepts both of these without a word, and each can spoil a merge:
+
+- **A node that has a handle in both listings.** Their paths aren't compared, so the overlay's handle moves like any other. Whatever merges them has to keep the base's handle. If it lets the overlay's replace it, the base's references to that node point at nothing.
+- **A wrong reference to the base.** A plain number is never checked against the base. If you write 8 where the base's handles end at 7, it can point at one of the overlay's own nodes after the merge.
+
 ## What's proved
 
 The proofs start from the *places* in a listing's text where its handles and fixups were found. Finding those is only tested.
