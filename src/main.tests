@@ -85,6 +85,56 @@ test "a listing that repeats a node, or isn't UTF-8, is refused" with scenarios 
   })
 }
 
+fn no_nodes(name: Str) -> CommandResult { failure(2, "{name}:1:1: this listing has no nodes") }
+
+fn renumber_texts(base: Str, overlay: Str) -> CommandResult {
+  write_file("base", base)
+  write_file("overlay", overlay)
+  run_command("renumber base overlay")
+}
+
+const gpio_base = "/\n/soc/gpio@9000\n  phandle = 7\n"
+const clock_overlay = "/soc/oscillator\n  phandle = 1\n/soc/uart@a000\n  clocks = &1\n"
+
+test "a base with no nodes is refused, and is named even if the overlay has none" with scenarios {
+  with_tool(() => {
+    base = each("", "\n", "// The board.\n\n  \t\r\n// /soc/gpio@9000\n//   phandle = 7\n")
+    expect renumber_texts(base, each(clock_overlay, "")) == no_nodes("base")
+  })
+}
+
+test "an overlay with no nodes is refused" with scenarios {
+  with_tool(() => {
+    // If its lines end in CR alone, all of it is one comment.
+    overlay = each("", "// A clock.\n{clock_overlay}".replace("\n", "\r"))
+    expect renumber_texts(gpio_base, overlay) == no_nodes("overlay")
+  })
+}
+
+test "a listing with no nodes and another mistake is refused for that mistake" with scenarios {
+  with_tool(() => {
+    expect renumber_texts("// No path comes first.\n\nmodel = \"x\"\n", clock_overlay)
+      == failure(2, "base:3:1: a property must follow a node's path")
+
+    write_file("base", concat(["// ", [u8(0xff)]]))
+    expect run_command("renumber base overlay") == failure(2, "base:1:4: expected UTF-8 text")
+  })
+}
+
+test "a base with a node but no handles leaves the overlay unchanged" with scenarios {
+  with_tool(() => {
+    expect renumber_texts("// A bare root.\n\n/", clock_overlay)
+      == CommandResult { stdout: clock_overlay }
+  })
+}
+
+test "a handle moves even if its node has one in the base" with scenarios {
+  with_tool(() => {
+    expect renumber_texts(gpio_base, "/soc/gpio@9000\n  phandle = 1\n/leds\n  gpios = &1 8 0\n")
+      == CommandResult { stdout: "/soc/gpio@9000\n  phandle = 8\n/leds\n  gpios = &8 8 0\n" }
+  })
+}
+
 test "a byte that isn't UTF-8 is reported where it is" with scenarios {
   with_tool(() => {
     // This is é in Latin-1, or else the start of a character that's cut off.
