@@ -20,6 +20,18 @@ pub data Span { start: Size, end: Size }
 
 pub data Listing { tree: Tree, spans: List<Span> }
 
+// Whether some line starts with a path, after any blanks. One that starts with // is a comment.
+pub spec fn has_node_line(text: [u8]) -> Bool {
+  any at, byte in text {
+    byte == '/' and text.get(at + 1) != '/' and is_first_on_line(text, at)
+  }
+}
+
+pub spec fn is_first_on_line(text: [u8], at: Int) -> Bool {
+  before = text.get(at - 1) else return true
+  before == '\n' or (before is ' ' | '\t' | '\r' and is_first_on_line(text, at - 1))
+}
+
 pub fn decode(take bytes: List<u8>) -> Text fails scan.ParseError {
   if bytes.find_invalid_utf8() is some(at) {
     fail scan.new(bytes[..at].utf8_lossy()).error_at(at, "expected UTF-8 text")

@@ -7,6 +7,7 @@ import ./benchmark
 import ./generator { NodeCount }
 import ./listing
 import ./section { Section }
+import ./source { Source }
 import ./survey { Survey }
 import ./tree { max_handle }
 
@@ -44,6 +45,13 @@ data Failure { problem: Problem, message: Text }
 const small_file_size = 1 << 20
 
 fn read_listing(file: cli.File) -> Survey {
+  // A listing is only accepted if a node's line was read from it.
+  claim if succeeds {
+    any Source.read(source, _, text) returned _ {
+      result.is_from(source) and listing.has_node_line(text)
+    }
+  }
+
   if size_if_output(file.path()) == 0 {
     fail Failure {
       problem: :bad_input,

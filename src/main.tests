@@ -111,6 +111,24 @@ test "an overlay with no nodes is refused" with scenarios {
   })
 }
 
+test "blanks and comments are refused, until a node is put anywhere among them" (
+  seed: u64,
+  lines_before: u8,
+  lines_after: u8,
+) with scenarios {
+  before = odd_listings.filler(seed, lines_before % 8)
+  after = odd_listings.filler(~seed, lines_after % 8).trim_suffix("\n").text()
+  with_tool(() => {
+    expect renumber_texts(before + after, clock_overlay) == no_nodes("base")
+    expect renumber_texts(gpio_base, before + after) == no_nodes("overlay")
+
+    for rooted in ["{before}/\n{after}", "{before}{after}\n\r\t /"] {
+      expect renumber_texts(rooted, clock_overlay) == CommandResult { stdout: clock_overlay }
+      expect renumber_texts(gpio_base, rooted) == CommandResult { stdout: rooted }
+    }
+  })
+}
+
 test "a listing with no nodes and another mistake is refused for that mistake" with scenarios {
   with_tool(() => {
     expect renumber_texts("// No path comes first.\n\nmodel = \"x\"\n", clock_overlay)

@@ -43,6 +43,15 @@ pub fn damaged(seed: u64, node_count: Size) -> List<u8> {
   text
 }
 
+// Returns whole lines of blanks and comments, many of which look as if they had a node.
+pub fn filler(seed: u64, line_count: Size) -> Text {
+  var rng = random.new(seed), text = ""
+  for _ in 0..line_count { add_line(edit text, edit rng, pick(edit rng, filler_lines)) }
+  text
+}
+
+const filler_lines: List<Text> = ["", "\r", "//", "///", "//a", "// /a", "//\r/a\rphandle = 1\r"]
+
 const slips: List<Text> = ["", " ", "\n", "/", "//", "\"", "\\", "=", "&", "0", "9", "x", "f", "é"]
 
 const names: List<Text> = [

@@ -32,6 +32,8 @@ pub type Survey {
   claim handles.is_sound(@pieces)
   claim handles.is_highest(@pieces, @highest_handle)
 
+pub spec fn Survey.is_from(self, source: Source) -> Bool { identical(@source, source) }
+
 type Malformed {}
 
 // Returns none if the listing is malformed. The seed is for hash tables.
