@@ -1,7 +1,7 @@
 # Notes
 
 ## Open questions about the spec
-- **Should a listing with no nodes be refused?** It's accepted. So if the base comes from a command that failed and printed nothing, the overlay keeps its old handles, with exit code 0. The same goes for a file whose lines end in CR alone and that starts with a comment, since all of it is then that comment. Refusing would catch both, but an empty base would have to be written as `/`.
+None.
 
 ## Rules that must always hold
 1. Both routines give the same renumbered overlay, and reject the same overlays. If they ever don't, the table-driven one isn't used.
@@ -11,9 +11,11 @@
 5. Nothing in the overlay changes but its handles and local fixups.
 6. Handles inside the base are never changed.
 7. Only text that has been checked is printed, even if the overlay's file changes meanwhile. A crafted edit is the exception, as the owner has settled below.
+8. `renumber` never succeeds when either listing has no nodes.
 
 ## Other rules
 The owner has settled these:
+- A listing that's empty, or has only blanks and comments, is malformed. That's reported as `no nodes`, at line 1 and column 1, unless it has some other mistake or was emptied by `>`.
 - The largest valid handle is 0xfffffffe, as in a devicetree, where 0 and 0xffffffff mean "no handle".
 - Gaps aren't closed to make an overlay fit. Every handle moves up by exactly the base's highest, so an overlay with few but large handles can be rejected.
 - The table is a relocation table, which holds every handle and fixup end to end.
@@ -23,15 +25,15 @@ The owner has settled these:
 - A crafted edit needn't be caught if it keeps a piece's CRC-64. One that's made to a large overlay during the run, and also keeps the file's size and time, is printed unchecked.
 
 The rest are the program's own choices:
-- The base and the overlay are held to the same format. The first mistake that's found is reported as `FILE:LINE:COLUMN`.
+- The base and the overlay are held to the same format. The first mistake that's found is reported as `FILE:LINE:COLUMN`. The base is checked first, so one with no nodes is named whatever is wrong with the overlay.
 - A listing is malformed if it lists a node twice, gives two nodes one handle, or has a fixup that points at none of its own handles.
 - `linux,phandle` means the same as `phandle`. A node may give its handle more than once, but only with the same number.
 - Indentation means nothing, and a node's parent needn't be listed. Lines end in LF or CR LF, and any other CR counts as a blank. A byte-order mark is refused.
 - A comment that follows a path or a number needs a blank before its `//`.
 - A decimal number with leading zeros is still decimal. When it's renumbered it loses them, while one in hex keeps its width and is written in lower case.
-- A base with no handles counts as having a highest handle of 0, so the overlay comes out unchanged.
+- A base with nodes but no handles counts as having a highest handle of 0, so the overlay comes out unchanged.
 - An overlay file of over 1 MiB is read once to check it, and again as it's printed. If its size, its time or any text that's still to be printed changes in between, or during the printing, `renumber` stops with exit code 2. Its output may then be incomplete, but what it has printed is right.
 - The output may go to the overlay's own file by `1<>`, and that's then read whole first. If the new text is shorter than the old, it would leave the old one's end behind, so nothing is written and the exit code is 3.
-- A listing that's empty, and is the file that the output goes to, gives exit code 2. That's what `> FILE` leaves, and the listing is lost by then. So a base that's added to by `>>` has to start out with a line, such as `/`.
+- A listing that's empty, and is the file that the output goes to, gives exit code 2 and a message of its own. That's what `> FILE` leaves, and the listing is lost by then. An empty base that's added to by `>>` gets that message too.
 - Before `bench` times anything, it also compares the routines with a base that leaves just enough room for each overlay, and with one that leaves too little.
 - `bench --nodes` goes up to 2,147,483,647, so that the generated handles always fit. Memory runs out well before that, at about 650 MB for each million nodes.

@@ -46,7 +46,7 @@ Only the renumbering is timed. Reading the listings, which includes filling in t
       reset-gpios = 7 2 0      // numbers, of which 7 is a handle in the base
       dma-coherent             // a property with no value
 
-A listing is UTF-8 text, with one node or property on each line. Numbers have 32 bits, and are decimal or start with `0x`. Write `&` before each reference to a handle in the same listing, since a plain number is never changed.
+A listing is UTF-8 text, with one node or property on each line. It needs at least one node, even if that's just `/`, so an empty file is malformed. Numbers have 32 bits, and are decimal or start with `0x`. Write `&` before each reference to a handle in the same listing, since a plain number is never changed.
 
 ## Before you merge
 
@@ -60,6 +60,7 @@ A listing is UTF-8 text, with one node or property on each line. Numbers have 32
 The proofs start from the *places* in a listing's text where its handles and fixups were found. Finding those is only tested.
 
 **Reading**
+- `renumber` only succeeds if, in each listing, it read a piece that has a line that starts with a path. That one node is always enough is only tested.
 - Each handle and fixup has the value of the number that's written at its place, in decimal or hex. This takes for granted that a well-formed 32-bit number is there.
 - The handles and fixups pass `renumber`'s check exactly when each handle is valid and belongs to one node, and each fixup points at one of them. The same is proved of the plain version of that check.
 - The number that the overlay is moved by is the highest of the base's handles, or 0 if it has none.

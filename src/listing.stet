@@ -43,6 +43,7 @@ pub fn decode(take bytes: List<u8>) -> Text fails scan.ParseError {
 pub fn read(text: Str) -> Listing fails scan.ParseError {
   var reader = Reader { input: scan.new(text) }
   while not reader.input.is_at_end() { reader.read_line() }
+  if reader.paths.is_empty() { fail reader.input.error_at(0, "this listing has no nodes") }
 
   Reader { input, cells, roles, spans, .. } = take reader
   checked = Tree(cells, roles) catch bad {

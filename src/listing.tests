@@ -27,8 +27,10 @@ test "reads every part of the format" {
   expect found.roles == [:number, :fixup, :number, :fixup, :handle, :handle, :fixup]
 }
 
-test "a listing may have no nodes" {
-  expect read(each("", "\n", "  // nothing")).tree.cells.is_empty()
+test "a listing needs a node, and one is enough" {
+  text = each("", "\n", "  // nothing")
+  expect refusal(text) == "1:1: this listing has no nodes"
+  expect read("{text}\n/").tree.cells.is_empty()
 }
 
 test "a line that isn't a node or a property is refused" {

@@ -213,7 +213,9 @@ test "renumber matches a simple model" (nodes: List<ModelNode>, distance: u8, is
     write_file("base", if base_highest == 0 { "/" } else { "/\nphandle = {base_highest}" })
     write_file("overlay", model_listing(nodes, 0))
     outcome = run_command("renumber base overlay")
-    if fits {
+    if nodes.is_empty() {
+      expect outcome == no_nodes("overlay")
+    } else if fits {
       expect outcome == CommandResult { stdout: model_listing(nodes, base_highest) }
     } else {
       expect outcome.exit_code == 1 and outcome.stdout == ""

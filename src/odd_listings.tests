@@ -1,7 +1,8 @@
 // Makes up listings that use every part of the format, for comparing the fast code with the plain.
 import random
 
-// Returns a valid listing. Its handles are close together or far apart, as the seed decides.
+// Returns a listing that's valid if it has any nodes. Its handles are close together or far apart,
+// as the seed decides.
 pub fn valid(seed: u64, node_count: Size) -> Text {
   var rng = random.new(seed)
   spacing = pick_number(edit rng, [1, 1, 37, 100_003, 0x7fff_0000 / (node_count + 1)])

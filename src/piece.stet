@@ -2,6 +2,7 @@
 // says whether a piece is malformed, and leaves it to that module to say where and why.
 import masks
 import cpu/simd512
+import ./listing
 import ./numerals { Numerals, Replacements, batch_size }
 import ./padded { Padded, margin }
 import ./path_hashes
@@ -68,7 +69,7 @@ pub fn Reader.read(edit self, edit text: Padded, edit hashes: List<u64>) -> Piec
     }
   }
 
-  if not starts_with_node(text.text()) or not syntax.check(text, edit @marks) { return none }
+  if opening(text.text()) is :property or not syntax.check(text, edit @marks) { return none }
 
   @marks.long_numbers(edit @positions)
   if not @positions.all(end => fits(text.bytes, end)) { return none }
@@ -100,14 +101,36 @@ spec fn is_written_at(bytes: [u8], start: Int, role: Role, number: Int) -> Bool 
 const blanks = ascii_set(" \t\r")
 const blanks_and_newline = ascii_set(" \t\r\n")
 
-// Whether no property comes before the first node.
-fn starts_with_node(text: [u8]) -> Bool {
-  var rest = text
+// What a text starts with, after any blanks and comments.
+pub type Opening = node | property | nothing
+
+pub fn opening(text: [u8]) -> Opening {
+  claim if result is :node { listing.has_node_line(text) }
+
+  var at: Size = 0
   loop {
-    rest = rest[rest.skip(0, blanks_and_newline)..]
-    if not rest.starts_with("//") { return rest.is_empty() or rest[0] == '/' }
-    rest = rest[rest.find_or_end('\n')..]
+    invariant at <= text.size
+    invariant at == text.size or text[at] == '\n' or listing.is_first_on_line(text, at)
+
+    spec from = at
+    at = text.skip(at, blanks_and_newline)
+    proof stays_first_on_line(text, from, at)
+
+    first = text.get(at) else return :nothing
+    if first != '/' { return :property }
+    if text.get(at + 1) != '/' { return :node }
+    at += text[at..].find_or_end('\n')
   }
+}
+
+// Skipping blanks from a line's start or end leads to the first thing on a line.
+proof fn stays_first_on_line(text: [u8], from: Size, to: Size) {
+  require from <= to <= text.size, every i in from..to { text[i] is ' ' | '\t' | '\r' | '\n' }
+  claim if listing.is_first_on_line(text, from) or (from < to and text[from] == '\n') {
+    listing.is_first_on_line(text, to)
+  }
+
+  if from < to { stays_first_on_line(text, from, to - 1) }
 }
 
 // Whether the number that ends at `end` fits in 32 bits.

@@ -13,13 +13,18 @@ fn section_in(text: [u8]) -> Section? {
   read_piece(text, edit hashes)?.section
 }
 
+// A piece may have no nodes, but the plain code needs one, so it gets this too.
+const last_node = "\n/last"
+
+fn read_plainly(text: Str) -> listing.Listing { listing.read(text + last_node) }
+
 fn without_numbers(whole: Tree) -> Section {
   Section(whole.roles.filter(role => role is not :number), Section.of_tree(whole).table)
 }
 
 test "a piece has the handles and fixups that the plain reader finds" (seed: u64, size: u8) {
   text = odd_listings.valid(seed, size % 16)
-  expect section_in(text) == without_numbers(listing.read(text).tree)
+  expect section_in(text) == without_numbers(read_plainly(text).tree)
 }
 
 test "a damaged piece is refused if the plain reader refuses one of its lines" (
@@ -33,7 +38,7 @@ test "a damaged piece is refused if the plain reader refuses one of its lines" (
     return
   }
 
-  whole = listing.read(text) catch e {
+  whole = read_plainly(text) catch e {
     // A piece isn't checked for repeated nodes, at which the plain reader stops.
     if e.message == "this node is already listed" { return }
     expect (found is not none) == Flaw.all.any(flaw => flaw.message == e.message)
@@ -81,7 +86,7 @@ test "a piece's places are those of its handles and fixups" (seed: u64, size: u8
   text = odd_listings.valid(seed, size % 8)
   var hashes = List<u64>()
   found = read_piece(text, edit hashes) else panic("it's valid")
-  whole = listing.read(text)
+  whole = read_plainly(text)
   var starts = List<Int>()
   for at, span in whole.spans {
     if whole.tree.roles[at] is not :number { starts.push(span.start) }
@@ -100,7 +105,7 @@ fn expect_rewritten_as_plain(text: Str, shift: u32) {
   found = read_piece(text, edit hashes) else panic("it's valid")
   moved = Piece { ..found, section: section.remap(found.section, shift) else panic("it fits") }
   output = moved.rewritten(text.size, (edit room) => room.copy_from(text))
-  expect output.utf8_lossy() == plain.renumbered(text, shift)
+  expect output.utf8_lossy() + last_node == plain.renumbered(text + last_node, shift)
 }
 
 test "a piece is rewritten as the plain code does it" (seed: u64, size: u8, shift: u32) {

@@ -2,6 +2,7 @@
 // piece but its handles and fixups, so its text is read a second time to print it.
 import cores
 import ./handles
+import ./listing
 import ./padded { Padded }
 import ./path_hashes { PathHashes }
 import ./piece { Piece }
@@ -42,6 +43,12 @@ pub fn read(take source: Source, seed: u64, piece_size: Size = usual_piece_size)
     identical(found.source, old source) and not found.has_moved
   }
 
+  claim if succeeds and result is some(found) {
+    any Source.read(from, _, text) returned _ {
+      found.is_from(from) and listing.has_node_line(text)
+    }
+  }
+
   cuts = source.cuts(piece_size)
   firsts = List.filled_by((cuts.size - 1).ceil_div(batch_size), n => n * batch_size)
   batches = cores.map(
@@ -49,6 +56,11 @@ pub fn read(take source: Source, seed: u64, piece_size: Size = usual_piece_size)
     first => read_batch(source, cuts[first..].first_items(batch_size + 1), seed),
   ) catch Malformed(_) {
     return none
+  }
+
+  if not batches.any(batch => batch.has_node) { return none }
+  prove any Source.read(from, _, text) returned _ {
+    identical(from, source) and listing.has_node_line(text)
   }
 
   var checksums = List<u64>(), pieces = List<Piece>(), hashes = List<PathHashes>()
@@ -70,11 +82,17 @@ pub fn read(take source: Source, seed: u64, piece_size: Size = usual_piece_size)
   Survey { source, cuts, checksums, pieces, highest_handle, may_repeat_a_node }
 }
 
-data Batch { checksums: List<u64>, pieces: List<Piece>, hashes: PathHashes }
+data Batch { checksums: List<u64>, pieces: List<Piece>, hashes: PathHashes, has_node: Bool }
 
 fn read_batch(source: Source, cuts: [Size], seed: u64) -> Batch {
   claim if succeeds {
     result.pieces.size == max(cuts.size - 1, 0) and result.checksums.size == result.pieces.size
+  }
+
+  claim if succeeds and result.has_node {
+    any Source.read(from, _, bytes) returned _ {
+      identical(from, source) and listing.has_node_line(bytes)
+    }
   }
 
   var reader = piece.Reader(seed)
@@ -82,16 +100,18 @@ fn read_batch(source: Source, cuts: [Size], seed: u64) -> Batch {
   var checksums = List<u64>()
   var pieces = List<Piece>()
   var hashes = List<u64>()
+  var has_node = false
   for n in 1..cuts.size {
     size = cuts[n] - cuts[n - 1]
     text.load(size, (edit room) => checksums.push(source.read(cuts[n - 1], edit room)))
 
     // A cut was at the end of a line when it was chosen, but the file may have changed since.
     if cuts[n] < source.size() and not text.text().ends_with("\n") { fail Malformed {} }
+    if piece.opening(text.text()) is :node { has_node = true }
     pieces.push(reader.read(edit text, edit hashes) else fail Malformed {})
   }
 
-  Batch { checksums, pieces, hashes: PathHashes(hashes) }
+  Batch { checksums, pieces, hashes: PathHashes(hashes), has_node }
 }
 
 // Runs both routines on each piece.

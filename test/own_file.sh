@@ -54,6 +54,10 @@ for nodes in 1 30000; do  # The larger is over 1 MiB.
   done
 done
 
-# An empty listing is valid anywhere else, and a device isn't spoiled by being written to.
-"$PROGRAM" renumber nothing nothing > out
-"$PROGRAM" renumber /dev/null /dev/null > /dev/null
+# An empty listing anywhere else just has no nodes, and a device isn't emptied by being written to.
+for operands in 'nothing nothing > out' '/dev/null /dev/null > /dev/null'; do
+  code=0
+  sh -c "\"\$PROGRAM\" renumber $operands" 2> err || code=$?
+  test $code = 2
+  grep -q 'no nodes' err
+done
