@@ -109,7 +109,6 @@ pub fn opening(text: [u8]) -> Opening {
 
   var at: Size = 0
   loop {
-    invariant at <= text.size
     invariant at == text.size or text[at] == '\n' or listing.is_first_on_line(text, at)
 
     spec from = at
