@@ -57,10 +57,10 @@ A listing is UTF-8 text, with one node or property on each line. It needs at lea
 
 ## What's proved
 
-The proofs start from the *places* in a listing's text where its handles and fixups were found. Finding those is only tested.
+Most of the proofs start from the *places* in a listing's text where its handles and fixups were found. Finding those is only tested.
 
 **Reading**
-- `renumber` only succeeds if, in each listing, it read a piece that has a line that starts with a path. That one node is always enough is only tested.
+- `renumber` never succeeds unless it has read a node from each listing, which is a line that starts with a single `/`, after any blanks. This takes for granted that each piece starts on a new line. That one node is enough, wherever it is, is only tested.
 - Each handle and fixup has the value of the number that's written at its place, in decimal or hex. This takes for granted that a well-formed 32-bit number is there.
 - The handles and fixups pass `renumber`'s check exactly when each handle is valid and belongs to one node, and each fixup points at one of them. The same is proved of the plain version of that check.
 - The number that the overlay is moved by is the highest of the base's handles, or 0 if it has none.
