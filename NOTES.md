@@ -8,10 +8,13 @@ None.
 2. Every renumbered handle is above the base's highest handle, and no two nodes end up with the same one.
 3. No handle ever exceeds the largest valid handle. An overlay is rejected if one would, and only then.
 4. Every local fixup points at the same node afterward as it did before.
-5. Nothing in the overlay changes but its handles and local fixups.
+5. `renumber` changes nothing in the overlay but its handles and local fixups.
 6. Handles inside the base are never changed.
 7. Only text that has been checked is printed, even if the overlay's file changes meanwhile. A crafted edit is the exception, as the owner has settled below.
-8. `renumber` never succeeds when either listing has no nodes.
+8. `renumber` and `apply` never succeed when a listing has no nodes.
+9. Every `&` reference in `apply`'s result points at the node that it meant in the listing that it came from.
+10. A node's handle never changes once it's in `apply`'s tree, and no two nodes share one.
+11. Applying several overlays at once prints the same text as applying them one at a time, each to the last result.
 
 ## Other rules
 The owner has settled these:
@@ -20,7 +23,7 @@ The owner has settled these:
 - Gaps aren't closed to make an overlay fit. Every handle moves up by exactly the base's highest, so an overlay with few but large handles can be rejected.
 - The table is a relocation table, which holds every handle and fixup end to end.
 - A disagreement isn't remembered between runs. Each run compares the two routines again.
-- `renumber` doesn't compare the two listings' paths. If the overlay gives a handle to a node that has one in the base, that handle moves like any other, and keeping the base's is the job of whatever merges them.
+- `renumber` doesn't compare the two listings' paths. If the overlay gives a handle to a node that has one in the base, that handle moves like any other, and keeping the base's is the job of whatever merges them. `apply` does keep it.
 - A plain number is never checked against the base.
 - A crafted edit needn't be caught if it keeps a piece's CRC-64. One that's made to a large overlay during the run, and also keeps the file's size and time, is printed unchecked.
 
@@ -32,8 +35,13 @@ The rest are the program's own choices:
 - A comment that follows a path or a number needs a blank before its `//`.
 - A decimal number with leading zeros is still decimal. When it's renumbered it loses them, while one in hex keeps its width and is written in lower case.
 - A base with nodes but no handles counts as having a highest handle of 0, so the overlay comes out unchanged.
-- An overlay file of over 1 MiB is read once to check it, and again as it's printed. If its size, its time or any text that's still to be printed changes in between, or during the printing, `renumber` stops with exit code 2. Its output may then be incomplete, but what it has printed is right.
-- The output may go to the overlay's own file by `1<>`, and that's then read whole first. If the new text is shorter than the old, it would leave the old one's end behind, so nothing is written and the exit code is 3.
+- For `renumber`, an overlay file of over 1 MiB is read once to check it, and again as it's printed. If its size, its time or any text that's still to be printed changes in between, or during the printing, `renumber` stops with exit code 2. Its output may then be incomplete, but what it has printed is right.
+- `renumber`'s output may go to the overlay's own file by `1<>`, and that's then read whole first. If the new text is shorter than the old, it would leave the old one's end behind, so nothing is written and the exit code is 3.
 - A listing that's empty, and is the file that the output goes to, gives exit code 2 and a message of its own. That's what `> FILE` leaves, and the listing is lost by then. An empty base that's added to by `>>` gets that message too.
+- In `apply`, a number whose value doesn't change keeps its spelling. So `&007` stays as it is if its node's handle in the tree is 7.
+- A path counts as named even if a later line of the overlay replaces the one that names it. Its node has to exist, and gets a handle.
+- A path after `&` is spelled like a node's, so `&/soc/` is malformed, and isn't reported as `no such node`.
+- `apply` finishes with each listing before it reads the next, and asks last whether the output is going to that listing's file. So a listing's own mistake or rejection comes before exit code 3, and that comes before anything in a later listing.
+- If the routines disagree on any overlay, `apply` goes on with the walk's numbers, and exit code 4 takes the place of 0 or 1. A later exit code of 2 or 3 stands.
 - Before `bench` times anything, it also compares the routines with a base that leaves just enough room for each overlay, and with one that leaves too little.
 - `bench --nodes` goes up to 2,147,483,647, so that the generated handles always fit. Memory runs out well before that, at about 650 MB for each million nodes.
