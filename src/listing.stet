@@ -10,10 +10,10 @@
 import scan
 import ./tree { Role, Tree }
 
-const blanks = ascii_set(" \t\r")
+pub const blanks = ascii_set(" \t\r")
 const word_ends = ascii_set(" \t\r\n")
 const string_stops = ascii_set("\"\\\n")
-const name_chars = ascii_set_where(c => c.is_letter() or c.is_digit() or ",._+-@#?".has(c))
+pub const name_chars = ascii_set_where(c => c.is_letter() or c.is_digit() or ",._+-@#?".has(c))
 
 // Where a cell's number is in the text, without its `&`.
 pub data Span { start: Size, end: Size }

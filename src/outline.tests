@@ -1,0 +1,34 @@
+import ./odd_listings
+
+test classify {
+  "/"                       => :node("/")
+  "\r\t /soc/a@1 // /b\r\n" => :node("/soc/a@1")
+  "  #size-cells=1\n"       => :property("#size-cells")
+  "linux,phandle\r= 1"      => :property("linux,phandle")
+  "dma-coherent// a = 1\n"  => :property("dma-coherent")
+  "  // /a\n"               => :other
+  " \r\n"                   => :other
+  ""                        => :other
+}
+
+test "a line ends only at LF, and keeps its ending" {
+  expect lines("a\r\n\nb\rc") == ["a\r\n", "\n", "b\rc"]
+  expect lines("a\n") == ["a\n"]
+}
+
+test "a node's text runs up to the next node's line" {
+  text = "// first\n/\n  a\n\n  // /c\n  /b\r\n  c = 1"
+  expect nodes(text).map(node => "{node.path}: {text[node.span.start..node.span.end]}")
+    == ["/: /\n  a\n\n  // /c\n", "/b:   /b\r\n  c = 1"]
+}
+
+test "every node of a listing is found, with no text left between them" (seed: u64, size: u8) {
+  text = odd_listings.valid(seed, 1 + size % 16)
+  found = nodes(text)
+  expect found.size == 1 + size % 16 and found[0].path == "/"
+  for n in 1..found.size {
+    expect found[n].path.ends_with("/n{n}") and found[n].span.start == found[n - 1].span.end
+  }
+
+  expect found[found.size - 1].span.end == text.size
+}
