@@ -55,7 +55,7 @@ spec fn keeps_fixup_targets(before: Section, after: Section) -> Bool {
   }
 }
 
-data Verdict { fits: Bool, routines_agree: Bool }
+pub data Verdict { fits: Bool, routines_agree: Bool }
 
 // Does the same for each of an overlay's pieces, on all cores. They're all rejected if one is.
 pub fn renumber_all(
