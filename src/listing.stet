@@ -18,6 +18,12 @@ pub const name_chars = ascii_set_where(c => c.is_letter() or c.is_digit() or ",.
 // Where a cell's number is in the text, without its `&`.
 pub data Span { start: Size, end: Size }
 
+pub fn Span.within(self, text: Str) -> Str {
+  from text
+
+  text[@start..@end]
+}
+
 pub data Listing { tree: Tree, spans: List<Span> }
 
 // Whether some line starts with a path, after any blanks. One that starts with // is a comment.
@@ -97,6 +103,8 @@ fn is_path(path: Str) -> Bool {
     or names.split('/').all(name => name.size > 0 and name.skip(0, name_chars) == name.size)
 }
 
+pub fn is_handle_name(name: Str) -> Bool { name == "phandle" or name == "linux,phandle" }
+
 fn Reader.read_property(edit self) {
   start = @input.offset()
   name = @input.eat_while(name_chars)
@@ -108,7 +116,7 @@ fn Reader.read_property(edit self) {
     fail @input.error_at(start, "a property must follow a node's path")
   }
 
-  is_handle = name == "phandle" or name == "linux,phandle"
+  is_handle = is_handle_name(name)
   if not @has_more_on_line() and not is_handle { return }
   if not @input.eat("=") { fail @input.error("expected =") }
   if not @has_more_on_line() { fail @input.error("expected a value") }

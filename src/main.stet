@@ -6,6 +6,7 @@ import system
 import ./benchmark
 import ./generator { NodeCount }
 import ./listing
+import ./merging { Board }
 import ./section { Section }
 import ./source { Source }
 import ./survey { Survey }
@@ -14,12 +15,16 @@ import ./tree { max_handle }
 // No file is ever written, so the base's handles can't change.
 claim never uses files except [files.read]
 
-// Moves a hardware description overlay's handles above those of its base tree.
+// Moves a hardware description overlay's handles above those of its base tree, or merges them.
 type Command =
   // print OVERLAY with its handles moved above BASE's
   | renumber(base: cli.File, overlay: cli.File)
+  // print BASE with each OVERLAY merged into it, in order
+  | apply(base: cli.File, overlay: Overlays)
   // time the plain walk against the table-driven remap, on generated trees
   | bench(BenchOptions)
+
+type Overlays = List<cli.File> where it.size > 0
 
 data BenchOptions {
   // nodes in each tree, by default 1000, 5000 and 20000
@@ -52,14 +57,7 @@ fn read_listing(file: cli.File) -> Survey {
     }
   }
 
-  if size_if_output(file.path()) == 0 {
-    fail Failure {
-      problem: :bad_input,
-      message: "{file.text()} is empty, and the output is going to it. "
-        + "A shell's > empties a file before it can be read",
-    }
-  }
-
+  check_not_emptied(file)
   seed = Random.bytes(8).load_le64(0)
 
   // If a large file is unreadable, malformed or changing, reading it whole will say so, or succeed.
@@ -99,6 +97,16 @@ fn size_if_output(path: Path) -> Int? {
   if not is_output { return none }
   stat = try (io.stat(path) catch _ { none })
   if stat.kind is :file { stat.size } else { none }
+}
+
+fn check_not_emptied(file: cli.File) {
+  if size_if_output(file.path()) == 0 {
+    fail Failure {
+      problem: :bad_input,
+      message: "{file.text()} is empty, and the output is going to it. "
+        + "A shell's > empties a file before it can be read",
+    }
+  }
 }
 
 // Printing over the overlay's own file doesn't cut it short, so the new text has to cover the old.
@@ -186,6 +194,37 @@ fn why_rejected(base_highest: Int, handle: Int) -> Text {
     + "0x{base_highest.hex(1)}, is above the largest valid handle, 0x{max_handle.hex(1)}"
 }
 
+fn apply(
+  base_file: cli.File,
+  overlay_files: [cli.File],
+  fast: pure fn(take Section, u32) -> Section?,
+) {
+  var board = Board(read_text(base_file)) catch scan.ParseError(e) { fail malformed(base_file, e) }
+
+  var routines_agree = true
+  for file in overlay_files {
+    verdict = board.apply(read_text(file), fast) catch scan.ParseError(e) {
+      fail malformed(file, e)
+    }
+
+    routines_agree = routines_agree and verdict.routines_agree
+    if not verdict.fits {
+      rejection = "the overlay is rejected: {file.text()} would put a handle in the tree that's "
+        + "above the largest valid handle, 0x{max_handle.hex(1)}"
+      if not routines_agree { fail disagreement(rejection) }
+      fail Failure { problem: :rejected, message: rejection }
+    }
+  }
+
+  print(board.text())
+  if not routines_agree { fail disagreement("the output is the plain walk's") }
+}
+
+fn read_text(file: cli.File) -> Text {
+  check_not_emptied(file)
+  listing.decode(io.read(file.path()) catch e { fail unreadable(e) })
+}
+
 fn bench(options: BenchOptions, fast: pure fn(take Section, u32) -> Section?) {
   node_counts = if options.nodes.is_empty() { default_node_counts } else { options.nodes }
   for at, node_count in node_counts {
@@ -210,6 +249,7 @@ fn run(fast: pure fn(take Section, u32) -> Section?) -> u8 {
   {
     match command {
       :renumber(base, overlay) => renumber(base, overlay, fast)
+      :apply(base, overlays) => apply(base, overlays, fast)
       :bench(options) => bench(options, fast)
     }
   } catch e {

@@ -223,6 +223,94 @@ test "renumber matches a simple model" (nodes: List<ModelNode>, distance: u8, is
   })
 }
 
+// The overlays are named first, second and third.
+fn apply_texts(base: Str, overlays: [Text]) -> CommandResult {
+  names = ["first", "second", "third"][..overlays.size]
+  write_file("base", base)
+  for n, name in names { write_file("./{name}", overlays[n]) }
+  run_command("apply base {names.join(" ")}")
+}
+
+fn rejection_of(name: Str) -> Text {
+  "the overlay is rejected: {name} would put a handle in the tree that's above the largest valid "
+    + "handle, 0xfffffffe"
+}
+
+test "apply keeps a node's handle, and points the overlay's fixups at it" with scenarios {
+  base = "/gpio\n  phandle = 3\n/led\n  gpios = &3 1\n/clk\n  rate = 5\n/pmic\n  phandle = 12\n"
+  overlay = """
+    /key
+      gpios = &0x0020 3 32
+      clocks = &2
+    /gpio
+      linux,phandle = 32
+      lines = 16
+      phandle = 0x20
+    /clk
+      phandle = 2
+      linux,phandle = 2
+
+    """
+  merged = """
+    /gpio
+      phandle = 3
+      lines = 16
+    /led
+      gpios = &3 1
+    /clk
+      rate = 5
+      phandle = 14
+      linux,phandle = 14
+    /pmic
+      phandle = 12
+    /key
+      gpios = &0x0003 3 32
+      clocks = &14
+
+    """
+  with_tool(() => {
+    expect apply_texts(base, [overlay]) == CommandResult { stdout: merged }
+    expect read_file("base") == base and read_file("first") == overlay
+  })
+}
+
+test "apply names the first listing that fails, and prints nothing" with scenarios {
+  with_tool(() => {
+    bad = "/\n  phandle = 0"
+    mistake = "2:13: a handle must be from 1 to 0xfffffffe"
+    expect apply_texts(bad, [bad]) == failure(2, "base:{mistake}")
+    expect apply_texts(gpio_base, [clock_overlay, bad, ""]) == failure(2, "second:{mistake}")
+    expect apply_texts("// /a", [bad]) == no_nodes("base")
+    expect apply_texts(gpio_base, ["", bad]) == no_nodes("first")
+    expect apply_texts("/\nphandle = 0xfffffffd", ["/a\nphandle = 1", "/b\nphandle = 1", bad])
+      == failure(1, rejection_of("second"))
+
+    write_file("base", gpio_base)
+    write_file("bad", concat(["// ", [u8(0xff)]]))
+    expect run_command("apply {each("bad gone", "base bad gone")}")
+      == failure(2, "bad:1:4: expected UTF-8 text")
+    expect run_command("apply {each("gone bad", "base gone bad")}")
+      == failure(2, `"gone": no such file or folder`)
+  })
+}
+
+test "apply needs an overlay" with scenarios {
+  with_tool(() => {
+    outcome = run_command("apply base")
+    expect outcome.exit_code == 2 and outcome.stdout == ""
+  })
+}
+
+test "if the routines disagree on any overlay, apply goes by the walk, and says so" with scenarios {
+  with_program(main_with_idle_remap, () => {
+    warned = failure(4, "{refusal}, and the output is the plain walk's")
+    expect apply_texts(gpio_base, ["/a\nphandle = 1", "/b"])
+      == CommandResult { ..warned, stdout: "{gpio_base}/a\nphandle = 8\n/b\n" }
+    expect apply_texts("/\nphandle = 0xfffffffe", ["/a\nphandle = 1"])
+      == failure(4, "{refusal}, and {rejection_of("first")}")
+  })
+}
+
 test "bench reports on each size that it's given" with scenarios {
   with_tool(() => {
     outcome = run_command("bench --nodes 1 --nodes 10 --seed 7")

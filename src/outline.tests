@@ -18,7 +18,7 @@ test "a line ends only at LF, and keeps its ending" {
 
 test "a node's text runs up to the next node's line" {
   text = "// first\n/\n  a\n\n  // /c\n  /b\r\n  c = 1"
-  expect nodes(text).map(node => "{node.path}: {text[node.span.start..node.span.end]}")
+  expect nodes(text).map(node => "{node.path}: {node.span.within(text)}")
     == ["/: /\n  a\n\n  // /c\n", "/b:   /b\r\n  c = 1"]
 }
 

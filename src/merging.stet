@@ -1,0 +1,110 @@
+// Merges overlays into a tree, which starts as the base and is kept as text.
+import scan
+import ./listing { Listing, Span }
+import ./outline { Node }
+import ./properties
+import ./registry { Handle, Owners, Registry }
+import ./renumbering { Verdict }
+import ./section { Section }
+
+pub type Board {
+  preamble: Text,          // the lines before the first node
+  nodes: Map<Text, Text>,  // each one's text by its path, in order
+  registry: Registry,
+}
+
+pub fn Board.new(text: Str) -> Board fails scan.ParseError {
+  base = listing.read(text)
+  nodes = outline.nodes(text)
+  Board {
+    preamble: text[..nodes[0].span.start],
+    nodes: Map.of(nodes, node => (node.path.text(), with_ending(node.span.within(text)))),
+    registry: Registry(owners_in(base, nodes)),
+  }
+}
+
+pub fn Board.text(self) -> Text {
+  var text = @preamble
+  for _, node_text in @nodes { text.add(node_text) }
+  text
+}
+
+// Fails if the overlay is malformed. If it doesn't fit, the board is of no more use.
+pub fn Board.apply(edit self, text: Str, fast: fn(take Section, u32) -> Section?) -> Verdict
+    fails scan.ParseError {
+  overlay = listing.read(text)
+  owners = owners_in(overlay, outline.nodes(text))
+
+  highest_before = @registry.highest
+  verdict = @registry.add_overlay(overlay.tree, owners, fast)
+  if not verdict.fits { return verdict }
+
+  new_text = with_ending(rewritten(text, @new_numbers(overlay, owners)))
+  for node in outline.nodes(new_text) {
+    had_handle = @registry.handles.get(node.path) is some(handle) and handle <= highest_before
+    @merge_node(node.path, node.span.within(new_text), had_handle)
+  }
+
+  verdict
+}
+
+fn Board.merge_node(edit self, path: Str, overlay_text: Str, had_handle: Bool) {
+  var incoming = properties.of_node(overlay_text)
+  if had_handle {
+    incoming.retain(property => not listing.is_handle_name(property.name))
+  }
+
+  path_line = outline.lines(overlay_text)[0]
+  edit node_text = @nodes.get_or_insert(path, path_line)
+  node_text = properties.set_all(node_text, incoming)
+}
+
+fn owners_in(found: Listing, nodes: [Node]) -> Owners {
+  var owners = Map<Handle, Text>(), node_index: Size = 0
+  for at, role in found.tree.roles {
+    if role is not :handle { continue }
+    while nodes[node_index].span.end <= found.spans[at].start { node_index += 1 }
+    owners[found.tree.cells[at]] = nodes[node_index].path
+  }
+
+  owners
+}
+
+// A handle to write in place of what's in the span.
+data Replacement { span: Span, handle: Handle }
+
+fn Board.new_numbers(self, overlay: Listing, owners: Owners) -> List<Replacement> {
+  var replacements = List<Replacement>()
+  for at, number in overlay.tree.cells {
+    if overlay.tree.roles[at] is :number { continue }
+    handle = @registry.handles[owners[number]]
+
+    // Even a number's leading zeros stay if it hasn't changed.
+    if handle != number {
+      replacements.push(Replacement { span: overlay.spans[at], handle })
+    }
+  }
+
+  replacements
+}
+
+fn rewritten(text: Str, replacements: [Replacement]) -> Text {
+  var new_text = "", copied: Size = 0
+  for replacement in replacements {
+    new_text.add(text[copied..replacement.span.start])
+    new_text.add(respelled(replacement.span.within(text), replacement.handle))
+    copied = replacement.span.end
+  }
+
+  new_text + text[copied..]
+}
+
+// As in `renumber`, a number in hex stays in hex and keeps its width.
+fn respelled(original: Str, handle: Int) -> Text {
+  digits = original.strip_prefix("0x") else return "{handle}"
+  "0x{handle.hex(digits.size)}"
+}
+
+fn with_ending(text: Str) -> Text {
+  if text.ends_with("\n") { text } else { "{text}\n" }
+}
