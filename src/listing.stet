@@ -24,7 +24,8 @@ pub fn Span.within(self, text: Str) -> Str {
   text[@start..@end]
 }
 
-pub data Listing { tree: Tree, spans: List<Span> }
+// `named` has where each path that's used as a value is, also without its `&`.
+pub data Listing { tree: Tree, spans: List<Span>, named: List<Span> }
 
 // Whether some line starts with a path, after any blanks. One that starts with // is a comment.
 pub spec fn has_node_line(text: [u8]) -> Bool {
@@ -46,24 +47,27 @@ pub fn decode(take bytes: List<u8>) -> Text fails scan.ParseError {
   bytes.into_text() else panic("it was just checked")
 }
 
-pub fn read(text: Str) -> Listing fails scan.ParseError {
-  var reader = Reader { input: scan.new(text) }
+// Only an overlay that's given to `apply` may name a node by its path, as in `&/soc/clock`.
+pub fn read(text: Str, may_name_nodes: Bool = false) -> Listing fails scan.ParseError {
+  var reader = Reader { input: scan.new(text), may_name_nodes }
   while not reader.input.is_at_end() { reader.read_line() }
   if reader.paths.is_empty() { fail reader.input.error_at(0, "this listing has no nodes") }
 
-  Reader { input, cells, roles, spans, .. } = take reader
+  Reader { input, cells, roles, spans, named, .. } = take reader
   checked = Tree(cells, roles) catch bad {
     fail input.error_at(spans[bad.at].start, bad.flaw.message)
   }
 
-  Listing { tree: checked, spans }
+  Listing { tree: checked, spans, named }
 }
 
 type Reader {
   input: scan.Scanner,
+  may_name_nodes: Bool,
   cells: List<u32> = [],
   roles: List<Role> = [],
   spans: List<Span> = [],
+  named: List<Span> = [],
   paths: Set<Text> = Set(),
   node_handle: u32? = none,  // of the node that's being read
 }
@@ -85,15 +89,23 @@ fn Reader.has_more_on_line(edit self) -> Bool {
 }
 
 fn Reader.read_node(edit self) {
+  span = @read_path()
+  path = span.within(@input.text)
+  if @paths.has(path) {
+    fail @input.error_at(span.start, "this node is already listed")
+  }
+
+  @paths.add(path)
+  @node_handle = none
+}
+
+fn Reader.read_path(edit self) -> Span {
   start = @input.offset()
-  path = @input.eat_until_one_of(word_ends)
-  if not is_path(path) {
+  if not is_path(@input.eat_until_one_of(word_ends)) {
     fail @input.error_at(start, "expected a path such as /soc/uart@1000")
   }
 
-  if @paths.has(path) { fail @input.error_at(start, "this node is already listed") }
-  @paths.add(path)
-  @node_handle = none
+  Span { start, end: @input.offset() }
 }
 
 // Each node has only one spelling, so that a repeated node is always noticed.
@@ -125,9 +137,12 @@ fn Reader.read_property(edit self) {
   while @has_more_on_line() {
     if @input.eat("\"") {
       @skip_string()
+    } else if not @input.eat("&") {
+      _ = @read_cell(:number)
+    } else if @may_name_nodes and @input.peek_byte() == '/' {
+      @named.push(@read_path())
     } else {
-      role = if @input.eat("&") { Role.fixup } else { Role.number }
-      _ = @read_cell(role)
+      _ = @read_cell(:fixup)
     }
   }
 }

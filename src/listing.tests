@@ -16,8 +16,8 @@ const every_feature = """
   """
 
 // Returns where and why a listing is refused.
-fn refusal(text: Str) -> Text {
-  _ = read(text) catch e { return "{e.line}:{e.column}: {e.message}" }
+fn refusal(text: Str, may_name_nodes: Bool = false) -> Text {
+  _ = read(text, may_name_nodes) catch e { return "{e.line}:{e.column}: {e.message}" }
   "accepted"
 }
 
@@ -48,6 +48,18 @@ test "a value that isn't a number, a fixup or a string is refused" {
   expect refusal("/a\nb = {word}") == "2:5: expected a number from 0 to 0xffffffff"
   expect refusal("/a\nb = & 1") == "2:6: expected a number from 0 to 0xffffffff"
   expect refusal("/a\nb = \"c\\\"\nd = \"") == "2:9: expected a closing quote"
+}
+
+test "a path is only a value where that's allowed, after & and spelled like a node's" {
+  text = "/a\nb = &/ \"&/c\"&/d/e@1\t2 // &/f\ng = &/h"
+  expect read(text, may_name_nodes: true).named.map(span => span.within(text))
+    == ["/", "/d/e@1", "/h"]
+  expect refusal(text) == "2:6: expected a number from 0 to 0xffffffff"
+
+  path = each("/a/", "//", "/a// b", `/a"b"`, "/a&/a")
+  expect refusal("/a\nb = &{path}", true) == "2:6: expected a path such as /soc/uart@1000"
+  expect refusal("/a\nb = /a", true) == "2:5: expected a number from 0 to 0xffffffff"
+  expect refusal("/a\nphandle = &/a", true) == "2:11: expected a number from 0 to 0xffffffff"
 }
 
 test "a node's handle is one number" {

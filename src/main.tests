@@ -294,6 +294,75 @@ test "apply names the first listing that fails, and prints nothing" with scenari
   })
 }
 
+test "apply merges a serial port that names a node of the base" with scenarios {
+  uart = "\n/soc/uart@a000\n  status = \"disabled\"  // until a board needs it\n"
+    + "  reg = 0xa000 0x100\n\n// The end.\n"
+  serial = """
+    // A serial port.
+    /soc/oscillator  // on the add-on board
+      clock-frequency = 48000000
+      phandle = 0x01
+
+    /soc/uart@a000  // the base has this one
+      clocks = &1
+      status = "okay"
+      reset-gpios = &/soc/gpio@9000 2 0  // not &/soc
+
+    """
+  added = """
+
+    /soc/uart@a000
+      status = "okay"
+      reg = 0xa000 0x100
+      clocks = &8
+      reset-gpios = &7 2 0  // not &/soc
+
+    // The end.
+    /soc/oscillator  // on the add-on board
+      clock-frequency = 48000000
+      phandle = 0x08
+
+    """
+  board = sample_base.utf8_lossy()
+  with_tool(() => {
+    expect apply_texts(board + uart, [serial]) == CommandResult { stdout: board + added }
+  })
+}
+
+test "an overlay is rejected if no handle is left for a node that it names" with scenarios {
+  with_tool(() => {
+    base = "/a\n  phandle = 0xfffffffd\n/b\n"
+    expect apply_texts(base, ["/c\n  phandle = 1\n", "/d\n  to = &/b\n"])
+      == failure(1, rejection_of("second"))
+  })
+}
+
+test "a path has to name a node that's listed by then" with scenarios {
+  with_tool(() => {
+    expect apply_texts("/a\n  phandle = 1\n", ["/b\n  to = &/a &/c\n", "/c\n  phandle = 1\n"])
+      == failure(2, "first:2:12: no such node: /c")
+    expect apply_texts(gpio_base, ["/b\nto = \"é\" &/soc &/c\nto = 1"])
+      == failure(2, "first:2:10: no such node: /soc")
+  })
+}
+
+test "a missing node comes after the overlay's other mistakes, but before its size" with scenarios {
+  with_tool(() => {
+    expect apply_texts(gpio_base, ["/b\nto = &/c &1"])
+      == failure(2, "first:2:11: no node in this listing has the handle that this fixup points at")
+    expect apply_texts(gpio_base, ["/b\nphandle = 0xfffffffe\nto = &/c"])
+      == failure(2, "first:3:6: no such node: /c")
+  })
+}
+
+test "a path as a value is malformed in a base, and for renumber" with scenarios {
+  with_tool(() => {
+    write_file("bad", "/\nto = &/")
+    expect run_command(each("apply bad overlay", "renumber bad overlay", "renumber base bad"))
+      == failure(2, "bad:2:7: expected a number from 0 to 0xffffffff")
+  })
+}
+
 test "apply needs an overlay" with scenarios {
   with_tool(() => {
     outcome = run_command("apply base")

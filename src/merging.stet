@@ -2,7 +2,7 @@
 import scan
 import ./listing { Listing, Span }
 import ./outline { Node }
-import ./properties
+import ./properties { Property }
 import ./registry { Handle, Owners, Registry }
 import ./renumbering { Verdict }
 import ./section { Section }
@@ -29,23 +29,40 @@ pub fn Board.text(self) -> Text {
   text
 }
 
-// Fails if the overlay is malformed. If it doesn't fit, the board is of no more use.
+// Fails if the overlay has a mistake. If it doesn't fit, the board is of no more use.
 pub fn Board.apply(edit self, text: Str, fast: fn(take Section, u32) -> Section?) -> Verdict
     fails scan.ParseError {
-  overlay = listing.read(text)
-  owners = owners_in(overlay, outline.nodes(text))
+  overlay = listing.read(text, may_name_nodes: true)
+  nodes = outline.nodes(text)
+  @check_named(text, overlay.named, nodes)
+  owners = owners_in(overlay, nodes)
 
   highest_before = @registry.highest
   verdict = @registry.add_overlay(overlay.tree, owners, fast)
   if not verdict.fits { return verdict }
+  given = @registry.give_handles(overlay.named.map(span => span.within(text)))
+    else return Verdict { ..verdict, fits: false }
 
-  new_text = with_ending(rewritten(text, @new_numbers(overlay, owners)))
+  new_text = with_ending(rewritten(text, @new_numbers(text, overlay, owners)))
   for node in outline.nodes(new_text) {
     had_handle = @registry.handles.get(node.path) is some(handle) and handle <= highest_before
     @merge_node(node.path, node.span.within(new_text), had_handle)
   }
 
+  for path in given { @add_handle_line(path) }
+
   verdict
+}
+
+fn Board.check_named(self, text: Str, named: [Span], overlay_nodes: [Node]) {
+  in_overlay = Set.of(overlay_nodes.map(node => node.path))
+  for span in named {
+    path = span.within(text)
+    if not @nodes.has(path) and not in_overlay.has(path) {
+      ampersand = span.start - 1
+      fail scan.new(text).error_at(ampersand, "no such node: {path}")
+    }
+  }
 }
 
 fn Board.merge_node(edit self, path: Str, overlay_text: Str, had_handle: Bool) {
@@ -57,6 +74,11 @@ fn Board.merge_node(edit self, path: Str, overlay_text: Str, had_handle: Bool) {
   path_line = outline.lines(overlay_text)[0]
   edit node_text = @nodes.get_or_insert(path, path_line)
   node_text = properties.set_all(node_text, incoming)
+}
+
+fn Board.add_handle_line(edit self, path: Str) {
+  line = "  phandle = {@registry.handles[path]}\n"
+  @nodes[path] = properties.set_all(@nodes[path], [Property { name: "phandle", line }])
 }
 
 fn owners_in(found: Listing, nodes: [Node]) -> Owners {
@@ -73,7 +95,7 @@ fn owners_in(found: Listing, nodes: [Node]) -> Owners {
 // A handle to write in place of what's in the span.
 data Replacement { span: Span, handle: Handle }
 
-fn Board.new_numbers(self, overlay: Listing, owners: Owners) -> List<Replacement> {
+fn Board.new_numbers(self, text: Str, overlay: Listing, owners: Owners) -> List<Replacement> {
   var replacements = List<Replacement>()
   for at, number in overlay.tree.cells {
     if overlay.tree.roles[at] is :number { continue }
@@ -85,6 +107,11 @@ fn Board.new_numbers(self, overlay: Listing, owners: Owners) -> List<Replacement
     }
   }
 
+  for span in overlay.named {
+    replacements.push(Replacement { span, handle: @registry.handles[span.within(text)] })
+  }
+
+  replacements.sort_by_int(replacement => replacement.span.start)
   replacements
 }
 
@@ -99,7 +126,7 @@ fn rewritten(text: Str, replacements: [Replacement]) -> Text {
   new_text + text[copied..]
 }
 
-// As in `renumber`, a number in hex stays in hex and keeps its width.
+// As in `renumber`, a number in hex stays in hex and keeps its width. A path becomes decimal.
 fn respelled(original: Str, handle: Int) -> Text {
   digits = original.strip_prefix("0x") else return "{handle}"
   "0x{handle.hex(digits.size)}"

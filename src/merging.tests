@@ -45,3 +45,84 @@ test "an overlay of new nodes is merged just as if it had been renumbered first"
 
   expect merged(base, [overlay]) == expected
 }
+
+test "named nodes get handles after the overlay's own, in the order they're first named" {
+  base = "/\n\n/vcc\n  volts = 3\n  // more to come\n/gpio\n  phandle = 5\n"
+  overlay = """
+    /fan
+      links = &/tach "&/gpio" &/vcc &/ &/tach &/pwm
+    /tach
+      pulses = 2
+    /pwm
+      phandle = 3
+    /vcc
+      always-on
+
+    """
+  expect merged(base, [overlay]) == """
+    /
+      phandle = 11
+
+    /vcc
+      volts = 3
+      always-on
+      phandle = 10
+      // more to come
+    /gpio
+      phandle = 5
+    /fan
+      links = &9 "&/gpio" &10 &11 &9 &8
+    /tach
+      pulses = 2
+      phandle = 9
+    /pwm
+      phandle = 8
+
+    """
+}
+
+test "a later overlay builds on an earlier one's nodes" {
+  hat = "/i2c\n  phandle = 90\n/i2c/mux\n  bus = &90\n  phandle = 2\n  status = \"disabled\"\n"
+  sensor = """
+    /i2c/mux
+      status = "okay"
+      phandle = 2
+    /i2c/mux/sensor
+      phandle = 1
+      via = &/i2c/mux &2 &1 &/i2c
+
+    """
+  expect merged("/i2c\n  phandle = 4\n", [hat, sensor]) == """
+    /i2c
+      phandle = 4
+    /i2c/mux
+      bus = &4
+      phandle = 6
+      status = "okay"
+    /i2c/mux/sensor
+      phandle = 7
+      via = &6 &6 &7 &4
+
+    """
+}
+
+test "repeated names are replaced in place, whatever their lines' endings" {
+  base = "/a\r\n\tmode = 1\r\n\tkeep = 007\r\n\tmode = 2\r\n/b\r\n\tphandle = 0x0A"
+  overlay = "/a\n    mode = 3\n  // why\n    extra = 1\n    mode=4 // the last one\n"
+    + "/c\n  x = 1\n  y\n  x = &/b"
+  expect merged(base, [overlay])
+    == "/a\r\n    mode=4 // the last one\n\tkeep = 007\r\n    extra = 1\n"
+      + "/b\r\n\tphandle = 0x0A\n/c\n  x = &10\n  y\n"
+}
+
+test "a named node may get the very last handle" {
+  overlay = "/a\n  phandle = 500\n/b\n  phandle = 1\n  to = &500 &/c\n/c\n"
+  expect merged("/a\n  phandle = 0xfffffffc\n", [overlay])
+    == "/a\n  phandle = 0xfffffffc\n/b\n  phandle = 4294967293\n  to = &4294967292 &4294967294\n"
+      + "/c\n  phandle = 4294967294\n"
+  expect merged("/a\n  phandle = 0xfffffffd\n", [overlay]) is none
+}
+
+test "a node is named even by a line that's then replaced" {
+  expect merged("/a\r\n", ["/b\nx = &/a\nx = 5\n"]) == "/a\r\n  phandle = 1\n/b\nx = 5\n"
+}

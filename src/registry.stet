@@ -52,3 +52,16 @@ fn Registry.cells_that_move(self, overlay: Tree, owners: Owners) -> Section {
 
   Section(roles, table)
 }
+
+// Gives the next handle to each of these nodes that has none, in order, and returns the ones that
+// got one. Returns none if the handles run out.
+pub fn Registry.give_handles(edit self, paths: [Str]) -> List<Text>? {
+  var given = List<Text>()
+  for path in paths {
+    if @handles.has(path) { continue }
+    @add_if_new(path, try Handle.of(@highest + 1))
+    given.push(path)
+  }
+
+  given
+}

@@ -38,3 +38,11 @@ test "a fast routine that's wrong isn't used, even if it's only wrong about a fi
   expect registry.add_sample((take _, _) => wrong) == Verdict { fits: true, routines_agree: false }
   expect registry.handles == Map.of_pairs([("/gpio", 7), ("/clock", 9)])
 }
+
+test "nodes with no handle get the next ones, in order, until they run out" {
+  var registry = with_gpio(0xffff_fffc)
+  expect registry.give_handles(["/b", "/gpio", "/a", "/b"]) == some(["/b", "/a"])
+  expect registry.handles["/b"] == 0xffff_fffd and registry.handles["/a"] == 0xffff_fffe
+  expect registry.give_handles(["/a"]) == some([])
+  expect registry.give_handles(["/c"]) is none
+}
