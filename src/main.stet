@@ -109,6 +109,16 @@ fn check_not_emptied(file: cli.File) {
   }
 }
 
+fn check_not_output(file: cli.File) {
+  if size_if_output(file.path()) is not none {
+    fail Failure {
+      problem: :lost_output,
+      message: "{file.text()} is unchanged, since it's one of the listings. Send the output to "
+        + "another file",
+    }
+  }
+}
+
 // Printing over the overlay's own file doesn't cut it short, so the new text has to cover the old.
 fn check_covers_old_text(file: cli.File, moved: Survey) {
   claim if fails {
@@ -200,6 +210,7 @@ fn apply(
   fast: pure fn(take Section, u32) -> Section?,
 ) {
   var board = Board(read_text(base_file)) catch scan.ParseError(e) { fail malformed(base_file, e) }
+  check_not_output(base_file)
 
   var routines_agree = true
   for file in overlay_files {
@@ -214,6 +225,8 @@ fn apply(
       if not routines_agree { fail disagreement(rejection) }
       fail Failure { problem: :rejected, message: rejection }
     }
+
+    check_not_output(file)
   }
 
   print(board.text())
