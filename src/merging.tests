@@ -1,5 +1,6 @@
 import ./odd_listings
 import ./plain
+import ./small_boards
 
 // Returns none if an overlay is rejected.
 fn merged(base: Str, overlays: [Text]) -> Text? {
@@ -125,4 +126,87 @@ test "a named node may get the very last handle" {
 
 test "a node is named even by a line that's then replaced" {
   expect merged("/a\r\n", ["/b\nx = &/a\nx = 5\n"]) == "/a\r\n  phandle = 1\n/b\nx = 5\n"
+}
+
+fn texts_of_stack(seed: u64) -> List<Text> {
+  small_boards.stack(seed).map(lines => small_boards.text_of(lines))
+}
+
+test "merging matches a slow model, with or without each listing's last LF" (seed: u64) {
+  stack = small_boards.stack(seed)
+  var model = some(stack[0])
+  for overlay in stack[1..] {
+    if model is some(tree) { model = small_boards.merged(tree, overlay) }
+  }
+
+  texts = texts_of_stack(seed)
+  expected = model.map(tree => small_boards.text_of(tree))
+  expect merged(texts[0], texts[1..]) == expected
+
+  // An empty last line would be gone without its LF.
+  cut = texts.map(text => if text.ends_with("\n\n") { text } else { text[..text.size - 1].text() })
+  expect merged(cut[0], cut[1..]) == expected
+}
+
+test "applying overlays at once is the same as applying them one at a time" (seed: u64) {
+  texts = texts_of_stack(seed)
+  var result = some(texts[0])
+  for n in 1..texts.size {
+    if result is some(text) { result = merged(text, texts[n..n + 1]) }
+    expect merged(texts[0], texts[1..n + 1]) == result
+  }
+}
+
+// Reads each node's handle from a listing that small_boards made up, or from a merge of those.
+fn handles_in(text: Str) -> Map<Text, Int> {
+  var handles = Map<Text, Int>(), path = ""
+  for line in text.lines() {
+    match line.words().list() {
+      ["phandle" | "linux,phandle", "=", number, ..] => {
+        value = value_of(number)
+        if handles.put(path, value) is some(other) and other != value { panic("two handles") }
+      }
+      [first, ..] if first.starts_with("/") and first != "//" => path = first
+      else => {}
+    }
+  }
+
+  handles
+}
+
+fn value_of(word: Str) -> Int {
+  radix = if word.starts_with("0x") { 16 } else { 10 }
+  word.trim_prefix("0x").parse_digits(radix) else panic("it should be a number")
+}
+
+test "no handle changes or is shared, and each reference points at the node it meant" (seed: u64) {
+  texts = texts_of_stack(seed)
+  var earlier = handles_in(texts[0])
+  for n in 1..texts.size {
+    result = merged(texts[0], texts[1..n + 1]) else return
+    handles = handles_in(result)
+    expect earlier.all((path, handle) => handles.get(path) == handle)
+    expect Set.of(handles.values()).size == handles.size
+    expect handles.all((_, handle) => 1 <= handle <= 0xffff_fffe)
+
+    for line in result.lines() {
+      (code, some(comment)) = line.cut_text("// ->") else continue
+      references =
+        code.replace("=", " ").words().filter_map(word => word.strip_prefix("&").map(value_of))
+      meant = comment.cut_text(" //").0.words().map(path => handles[path])
+      expect references == meant
+    }
+
+    earlier = handles
+  }
+}
+
+test "a damaged overlay is refused, or else gives a listing that can be a base" (
+  seed: u64,
+  size: u8,
+) {
+  base = odd_listings.valid(~seed, 1 + size % 4)
+  overlay = odd_listings.damaged(seed, size % 5).utf8_lossy()
+  result = (merged(base, [overlay]) catch _ { none }) else return
+  expect merged(result, []) == result
 }

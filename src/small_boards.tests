@@ -1,0 +1,189 @@
+// Makes up small listings that share most of their paths, names and numbers, and merges them the
+// slow way, straight from the rules. It uses none of the real code.
+import random
+
+type Kind = node(path: Text) | property(name: Text) | other
+
+type Part =
+  | words(Text)
+  | handle(number: Int, spelling: Text)  // or a fixup, without its &
+  | path(Text)
+
+pub data Line { kind: Kind, parts: List<Part> }
+
+pub fn text_of(lines: [Line]) -> Text {
+  var text = ""
+  for line in lines {
+    for part in line.parts {
+      :words(words) | :handle(_, words) | :path(words) = part
+      text.add(words)
+    }
+  }
+
+  text
+}
+
+const all_paths: List<Text> = ["/", "/a", "/a/b", "/ab", "/c@1"]
+
+// Returns a base and up to three overlays, which name only nodes that are listed by then. A line
+// with references has a comment that lists the paths that they mean, after "->".
+pub fn stack(seed: u64) -> List<List<Line>> {
+  var rng = random.new(seed), listings = List<List<Line>>(), listed = List<Text>()
+  for n in 0..2 + rng.below(3) {
+    var paths = all_paths
+    rng.shuffle(edit paths)
+    paths.truncate(1 + rng.below(4))
+    if n > 0 { listed.extend(paths) }
+    listings.push(listing(edit rng, paths, listed))
+    listed.extend(paths)
+  }
+
+  listings
+}
+
+fn listing(edit rng: random.Rng, paths: [Text], nameable: [Text]) -> List<Line> {
+  var numbers: List<Int> = [1, 2, 3, 4, 10]
+  if rng.below(3) == 0 { numbers.push(0xffff_fffe - rng.below(12)) }
+  rng.shuffle(edit numbers)
+  var owned = List<(Text, Int)>(), lines = List<Line>()
+  for n, path in paths {
+    if rng.below(2) == 0 { owned.push((path, numbers[n])) }
+  }
+
+  if rng.below(2) == 0 { lines.push(line(edit rng, :other, [:words("// /a")])) }
+  for path in paths {
+    var body = List.filled_by(rng.below(6), _ => body_line(edit rng, owned, nameable))
+    if owned.first_where(pair => pair.0 == path) is some(pair) {
+      for _ in 0..1 + rng.below(3) {
+        name = pick(edit rng, ["phandle", "linux,phandle"])
+        body.push(line(edit rng, :property(name), [:words("{name} = "), spelled(edit rng, pair.1)]))
+      }
+    }
+
+    rng.shuffle(edit body)
+    lines.push(line(edit rng, :node(path), [:words(path)]))
+    lines.append(body)
+  }
+
+  lines
+}
+
+fn body_line(edit rng: random.Rng, owned: [(Text, Int)], nameable: [Text]) -> Line {
+  if rng.below(4) == 0 {
+    return line(edit rng, :other, [:words(pick(edit rng, ["", "// x"]))])
+  }
+
+  name = pick(edit rng, ["x", "xy", "y", "cpu-phandle"])
+  var parts: List<Part> = [:words(name)], targets = List<Text>()
+  for n in 0..rng.below(4) {
+    parts.push(:words(if n == 0 { "=" } else { " " }))
+    if rng.below(3) == 0 and rng.choice(owned) is some(pair) {
+      parts.extend([:words("&"), spelled(edit rng, pair.1)])
+      targets.push(pair.0)
+    } else if rng.below(2) == 0 and rng.choice(nameable) is some(path) {
+      parts.extend([:words("&"), :path(path)])
+      targets.push(path)
+    } else {
+      parts.push(:words(pick(edit rng, ["1", "02", "0xffffffff", `"é&1"`, `"&/a"`])))
+    }
+  }
+
+  if not targets.is_empty() { parts.push(:words(" // -> {targets.join(" ")}")) }
+  line(edit rng, :property(name), parts)
+}
+
+fn line(edit rng: random.Rng, kind: Kind, parts: [Part]) -> Line {
+  indent = Part.words(pick(edit rng, ["", "  ", "\t"]))
+  ending = Part.words(pick(edit rng, ["\n", "\r\n", " // &1\n"]))
+  Line { kind, parts: [indent] + parts + [ending] }
+}
+
+fn spelled(edit rng: random.Rng, number: Int) -> Part {
+  spellings: List<Text> = [
+    "{number}",
+    "0{number}",
+    "0x{number.hex(1 + rng.below(12)).upper_ascii()}",
+  ]
+  :handle(number, pick(edit rng, spellings))
+}
+
+fn pick(edit rng: random.Rng, choices: [Text]) -> Text { choices[rng.below(choices.size)] }
+
+// Returns none if the overlay is rejected.
+pub fn merged(base: [Line], overlay: [Line]) -> List<Line>? {
+  var tree = copy base, path = ""
+  for line in overlay {
+    match line.kind {
+      :node(own_path) => {
+        path = own_path
+        if not tree.any(other => other.kind == line.kind) { tree.push(line) }
+      }
+      :property(_) => if not is_handle(line) or handle_of(base, path) is none {
+        parts = line.parts.map(part => moved(part, base, overlay))
+        set(edit tree, path, Line { ..line, parts })
+      }
+      :other => {}
+    }
+  }
+
+  for part in overlay.flat_map(line => line.parts) {
+    if part is :path(named) and handle_of(tree, named) is none {
+      next = highest(tree) + 1
+      parts: List<Part> = [:words("  phandle = "), :handle(next, "{next}"), :words("\n")]
+      set(edit tree, named, Line { kind: :property("phandle"), parts })
+    }
+  }
+
+  if highest(tree) > 0xffff_fffe { return none }
+  tree.map(line => Line { ..line, parts: line.parts.map(part => resolved(part, tree)) })
+}
+
+fn moved(part: Part, base: [Line], overlay: [Line]) -> Part {
+  :handle(number, spelling) = part else return part
+  owner = all_paths.first_where(path => handle_of(overlay, path) == number) else panic("no owner")
+  new = handle_of(base, owner) else (number + highest(base))
+  if new == number { return part }
+  :handle(new, if spelling.starts_with("0x") { "0x{new.hex(spelling.size - 2)}" } else { "{new}" })
+}
+
+fn resolved(part: Part, tree: [Line]) -> Part {
+  :path(path) = part else return part
+  number = handle_of(tree, path) else panic("it has just been given one")
+  :handle(number, "{number}")
+}
+
+fn set(edit tree: List<Line>, path: Str, line: Line) {
+  own = places_of(tree, path)
+  same = own.filter(at => tree[at].kind == line.kind)
+  if same.is_empty() { return tree.insert(own[own.size - 1] + 1, line) }
+
+  tree[same[0]] = line
+  for at in reverse same[1..] { _ = tree.remove(at) }
+}
+
+// Where a node's path and its properties are.
+fn places_of(lines: [Line], path: Str) -> List<Int> {
+  var places = List<Int>(), is_inside = false
+  for at, line in lines {
+    if line.kind is :node(other) { is_inside = other == path }
+    if is_inside and line.kind is not :other { places.push(at) }
+  }
+
+  places
+}
+
+fn is_handle(line: Line) -> Bool { line.kind is :property("phandle" | "linux,phandle") }
+
+fn handle_of(lines: [Line], path: Str) -> Int? {
+  for at in places_of(lines, path) {
+    for part in lines[at].parts {
+      if is_handle(lines[at]) and part is :handle(number, _) { return number }
+    }
+  }
+
+  none
+}
+
+fn highest(lines: [Line]) -> Int {
+  all_paths.filter_map(path => handle_of(lines, path)).max() else 0
+}
