@@ -32,6 +32,17 @@ pub fn Board.text(self) -> Text {
 // Fails if the overlay has a mistake. If it doesn't fit, the board is of no more use.
 pub fn Board.apply(edit self, text: Str, fast: fn(take Section, u32) -> Section?) -> Verdict
     fails scan.ParseError {
+  claim registry.keeps_handles(old @registry, @registry)
+
+  // The references are worked out from the handles that the nodes end up with.
+  claim if succeeds and result.fits {
+    any Board.new_numbers(board, source, _, _) returned replacements {
+      identical(board.registry, @registry)
+        and source == text
+        and any rewritten(original, used) returned _ { original == text and used == replacements }
+    }
+  }
+
   overlay = listing.read(text, may_name_nodes: true)
   nodes = outline.nodes(text)
   @check_named(text, overlay.named, nodes)
@@ -96,6 +107,32 @@ fn owners_in(found: Listing, nodes: [Node]) -> Owners {
 data Replacement { span: Span, handle: Handle }
 
 fn Board.new_numbers(self, text: Str, overlay: Listing, owners: Owners) -> List<Replacement> {
+  // Each handle and fixup is replaced by its own node's handle, unless it's that already, and so is
+  // each path. Nothing else is replaced.
+  spec cells = overlay.tree.cells
+  claim every at, number in cells {
+    overlay.tree.roles[at] is :number
+      or @is_handle_of_owner(owners, number, number)
+      or any new in result {
+        overlay.spans.get(at) == new.span and @is_handle_of_owner(owners, number, new.handle)
+      }
+  }
+
+  claim every span in overlay.named {
+    any new in result {
+      new.span == span and @is_handle_of_named(text, span, new.handle)
+    }
+  }
+
+  claim every new in result {
+    (overlay.named.has(new.span) and @is_handle_of_named(text, new.span, new.handle))
+      or any at, number in cells {
+        overlay.tree.roles[at] is not :number
+          and overlay.spans.get(at) == new.span
+          and @is_handle_of_owner(owners, number, new.handle)
+      }
+  }
+
   var replacements = List<Replacement>()
   for at, number in overlay.tree.cells {
     if overlay.tree.roles[at] is :number { continue }
@@ -113,6 +150,21 @@ fn Board.new_numbers(self, text: Str, overlay: Listing, owners: Owners) -> List<
 
   replacements.sort_by_int(replacement => replacement.span.start)
   replacements
+}
+
+// Whether `handle` belongs to the node that has `number` in the overlay.
+spec fn Board.is_handle_of_owner(self, owners: Owners, number: u32, handle: u32) -> Bool {
+  Handle.of(number) is some(own)
+    and owners.get(own) is some(path)
+    and @registry.handles.get(path) is some(found)
+    and found == handle
+}
+
+// Whether `handle` belongs to the node whose path is in the span.
+spec fn Board.is_handle_of_named(self, text: Str, span: Span, handle: u32) -> Bool {
+  text.slice(span.start, span.end) is some(path)
+    and @registry.handles.get(path) is some(found)
+    and found == handle
 }
 
 fn rewritten(text: Str, replacements: [Replacement]) -> Text {
