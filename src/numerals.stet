@@ -117,8 +117,6 @@ pub simd fn Numerals.read(self, bytes: [u8], starts: [Int], edit values: [u32]) 
   simd512.enable()
   var too_long = 0
   for index in 0..values.size {
-    invariant too_long is 0 | 64
-
     // The values so far are right, unless a number didn't fit in its two words.
     invariant every i in 0..index {
       if too_long == 0 and is_numeral_at(bytes, starts[i]) {

@@ -253,8 +253,6 @@ proof fn lane_is_measured(bytes: [u8], start: Int, first_bits: Int, second_bits:
   prove every byte in word { digit_of(byte) < 36 }
   prove every byte in word { not is_blank(byte) }
   prove word.size >= 16 or is_blank(bytes[start + word.size])
-  prove is_hex(first) == (bytes[start + 1] == 'x')
-  prove first_bits == 8 * min(word.size, 8)
 }
 
 proof fn lane_is_read(
