@@ -1,22 +1,25 @@
 # phandles
 
-Moves every handle in a hardware description overlay above the highest handle of its base tree, so that the two can be merged. It has two routines for that, and a benchmark that compares them.
+Moves every handle in a hardware description overlay above the highest handle of its base tree, so that the two can be merged, and can merge them too. It has two routines for moving the handles, and a benchmark that compares them.
 
 - The **plain walk** visits each of the overlay's numbers in turn, and shifts each handle and local fixup as it meets it.
 - The **table-driven remap** shifts them in bulk. As the overlay is read, its handles and fixups are put end to end in a relocation table, so the remap tests the highest and adds to them all.
 
-Both commands run both routines, and refuse the table-driven one if they disagree.
+All three commands run both routines, and refuse the table-driven one if they disagree.
 
 ## Running it
 
     stet build
     tmp/main renumber samples/base.tree samples/overlay.tree
+    tmp/main apply samples/base.tree samples/overlay.tree samples/modem.tree
     tmp/main bench
     tmp/main bench --nodes 2000 --nodes 50000 --seed 7
 
 `renumber` prints the overlay with the base's highest handle added to each handle and local fixup. The rest of the text, comments included, stays as it was. Don't send the output to either listing with `>`, since the shell empties that file before the tool can read it.
 
 It reads the listings in pieces, on all cores, and runs the routines on each piece's handles and fixups, without its plain numbers. On 4 cores with AVX-512, two listings of 2 million nodes and 290 MB each take about 0.15 s and 50 MB, or 0.2 s if the output goes to a file. A listing that comes through a pipe is held in memory. A malformed one is too, and takes a second or two at that size, since a slower reader finds the mistake.
+
+`apply` merges overlays into the base, and prints the result. See [Applying overlays](#applying-overlays).
 
 `bench` generates 8 bases and overlays of each size, and times a call of each routine:
 
@@ -30,10 +33,10 @@ Only the renumbering is timed. Reading the listings, which includes filling in t
 | Exit code | Meaning |
 |-|-|
 | 0 | Success. |
-| 1 | The overlay is rejected, since a handle would exceed 0xfffffffe. None of it is printed. |
-| 2 | The command line is wrong, or a listing is unreadable, malformed or was emptied by `>`. Or an overlay of over 1 MiB changed before all of it was printed. |
-| 3 | The output couldn't be written, or is going to the overlay's own file and is too short to replace it. |
-| 4 | The routines disagree. `renumber` goes by the plain walk, and `bench` stops. |
+| 1 | An overlay is rejected, since a handle would exceed 0xfffffffe. Nothing is printed. |
+| 2 | The command line is wrong, or a listing is unreadable, malformed or was emptied by `>`. Or a path names no node. Or an overlay of over 1 MiB changed before `renumber` had printed all of it. |
+| 3 | The output couldn't be written. Or `renumber`'s is going to the overlay's own file and is too short to replace it, or `apply`'s is going to any of its listings. |
+| 4 | The routines disagree. `renumber` and `apply` go by the plain walk, and `bench` stops. |
 | 141 | The output's reader went away, as after `\| head`. |
 
 ## The listing format
@@ -48,9 +51,51 @@ Only the renumbering is timed. Reading the listings, which includes filling in t
 
 A listing is UTF-8 text, with one node or property on each line. It needs at least one node, even if that's just `/`, so an empty file is malformed. Numbers have 32 bits, and are decimal or start with `0x`. Write `&` before each reference to a handle in the same listing, since a plain number is never changed.
 
+## Applying overlays
+
+`apply BASE OVERLAY...` merges each overlay in turn into the *tree*, which starts as the base. In its overlays, a value may be `&` and a full path, which names a node in the tree or anywhere in that overlay. samples/modem.tree has two:
+
+    /soc/uart@a000
+      reset-gpios = &/soc/gpio@9000 2 0
+
+    /soc/uart@a000/modem
+      vcc-supply = &/regulator
+
+    /regulator
+      microvolts = 3300000
+
+The command above prints the base, and then the nodes that the two overlays added:
+
+    ...
+    /soc/gpio@9000
+      interrupt-parent = &1
+      phandle = 7
+    /soc/oscillator
+      clock-frequency = 48000000
+      phandle = 8
+    /soc/uart@a000
+      compatible = "ns16550a"
+      clocks = &8          // the oscillator
+      reset-gpios = &7 2 0
+      phandle = 0x09
+    /soc/uart@a000/modem
+      vcc-supply = &10
+    /regulator
+      microvolts = 3300000
+      phandle = 10
+
+- **Lines.** The base's lines stay as they are unless they're replaced, so the result can be diffed against it. An overlay's nodes and properties are copied whole, and its other lines are left out. Every line keeps its ending, and one with none gets LF.
+- **Nodes** are matched by their exact paths. A new one goes at the end of the tree.
+- **A property** replaces its node's first line of that name, and any others of that name go. A new one goes just after the node's last property, or after its path if it has none.
+- **Handles and local fixups** move up by the tree's highest handle at that point. But a node that has a handle in the tree keeps it. The overlay's `phandle` and `linux,phandle` lines for that node are left out, and its fixups to it take the tree's handle.
+- **A path** is printed as its node's handle, in decimal. Once the overlay is merged, the nodes that it names and that have no handle get the next ones, in the order in which it first names them.
+- **If a listing fails,** the first that does is named, and nothing is printed. The output can't go to any of the listings' own files.
+
+Everything is held in memory. Fifty overlays of 1,000 nodes on a base of 200,000 take about 0.3 s and 90 MB, and a base of 2 million nodes and 290 MB takes 3.6 s and 1.3 GB.
+
 ## Before you merge
 
-`renumber` accepts both of these without a word, and each can spoil a merge:
+`renumber` accepts both of these without a word, and each can spoil a merge. `apply` takes care of the first, and of the second if you name the base's nodes by their paths.
 
 - **A node that has a handle in both listings.** Their paths aren't compared, so the overlay's handle moves like any other. Whatever merges them has to keep the base's handle. If it lets the overlay's replace it, the base's references to that node point at nothing.
 - **A wrong reference to the base.** A plain number is never checked against the base. If you write 8 where the base's handles end at 7, it can point at one of the overlay's own nodes after the merge.
@@ -73,16 +118,24 @@ Most of the proofs start from the *places* in a listing's text where its handles
 - Every renumbered handle is above all of the base's, is at most 0xfffffffe, and belongs to one node. Every local fixup points at the same node as before, whichever piece that's in.
 - Once both listings have been read, `renumber` starts printing the overlay exactly when it fits, though it may refuse to print over the overlay's own file. It only succeeds if it finishes. What it prints from is the overlay that it read, moved above the base that it read.
 
-**Writing**
+**Writing `renumber`'s output**
 - A piece's new text is its old text with the new number at each place, and no other byte changed. This takes for granted that each place has a well-formed 32-bit number, which ends before the next.
 - A new number reads back as itself, and one in hex stays in hex and is no narrower.
+
+**Applying**
+
+`apply` keeps a record of each node's handle, and these are about that record. They start from which node has which handle in each listing. Finding that is only tested, and so is that the printed text matches the record.
+- No two nodes share a handle, none is above 0xfffffffe, and an overlay never changes a handle that a node already has.
+- A node that gets its handle from an overlay gets that number plus the tree's highest. An overlay's own handles are found to fit exactly when none of those would go past 0xfffffffe.
+- Each named node has a handle afterward, unless the last valid one is taken. Those that need one get the next numbers, with none skipped.
+- The number that's chosen for each fixup, and for each path, is the handle that its node has once that overlay is merged. No plain number is chosen to be replaced.
 
 The compiler checks that the program writes to no file but its output, so the base isn't changed unless you send the output there.
 
 ### Checked on every run
 
 - The two routines give the same answer.
-- Each piece of a large overlay has the same CRC-64 when it's read again as it had at first, before any of that piece is printed. That catches an accidental change, but not one that's crafted to keep the checksum.
+- In `renumber`, each piece of a large overlay has the same CRC-64 when it's read again as it had at first, before any of that piece is printed. That catches an accidental change, but not one that's crafted to keep the checksum.
 
 ### Only tested
 
@@ -91,5 +144,7 @@ These are compared with a plain version, on generated and damaged listings:
 - Cutting a listing into pieces, checking its syntax, and noticing a node that's listed twice.
 - Finding the place of every handle and fixup and of nothing else, and telling when a node repeats its own handle. That includes what the proofs above take for granted.
 - Keeping each piece with its own part of the text.
+
+`apply`'s whole output is compared with a slow model's, on generated stacks of overlays. That covers where each line goes, how numbers are spelled, and the order in which named nodes get their handles. Tests on those stacks also check that every printed reference points at the node that it meant, and that applying them at once prints the same as applying them one at a time.
 
 Opening the files, noticing that the output is going to one of them, printing the pieces in order, the messages, the exit codes and the benchmark are only tested too. Apart from the two routines, no code is proved never to crash or hang.

@@ -4,6 +4,7 @@ import ./odd_listings
 
 const sample_base: [u8] = embed "../samples/base.tree"
 const sample_overlay: [u8] = embed "../samples/overlay.tree"
+const sample_modem: [u8] = embed "../samples/modem.tree"
 
 const sample_renumbered = """
   /soc/oscillator
@@ -234,6 +235,30 @@ fn apply_texts(base: Str, overlays: [Text]) -> CommandResult {
 fn rejection_of(name: Str) -> Text {
   "the overlay is rejected: {name} would put a handle in the tree that's above the largest valid "
     + "handle, 0xfffffffe"
+}
+
+test "apply merges the samples as README.md shows" with scenarios {
+  added = """
+    /soc/oscillator
+      clock-frequency = 48000000
+      phandle = 8
+    /soc/uart@a000
+      compatible = "ns16550a"
+      clocks = &8          // the oscillator
+      reset-gpios = &7 2 0
+      phandle = 0x09
+    /soc/uart@a000/modem
+      vcc-supply = &10
+    /regulator
+      microvolts = 3300000
+      phandle = 10
+
+    """
+  with_tool(() => {
+    write_file("modem", sample_modem)
+    expect run_command("apply base overlay modem")
+      == CommandResult { stdout: sample_base.utf8_lossy() + added }
+  })
 }
 
 test "apply keeps a node's handle, and points the overlay's fixups at it" with scenarios {
