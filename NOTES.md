@@ -1,7 +1,7 @@
 # Notes
 
 ## Open questions about the spec
-None.
+- **What should `apply --omit-disabled` do when a node that's printed has an `&` reference to one that would be left out?** The ticket says to leave it out, but the reference would then point at nothing, which breaks rule 9. So for now that node is printed, whole and with its status as it was. So are the listed nodes above it, since it would otherwise lose the parent that disables it, and whatever those nodes refer to in turn. Nothing else below them is. The other way to keep rule 9 is to refuse such a tree.
 
 ## Rules that must always hold
 1. Both routines give the same renumbered overlay, and reject the same overlays. If they ever don't, the table-driven one isn't used.
@@ -11,10 +11,12 @@ None.
 5. `renumber` changes nothing in the overlay but its handles and local fixups.
 6. Handles inside the base are never changed.
 7. Only text that has been checked is printed, even if the overlay's file changes meanwhile. A crafted edit is the exception, as the owner has settled below.
-8. `renumber` and `apply` never succeed when a listing has no nodes.
-9. Every `&` reference in `apply`'s result points at the node that it meant in the listing that it came from.
+8. `renumber` and `apply` never succeed when a listing has no nodes, and `apply` never prints one that has none.
+9. Every `&` reference in `apply`'s result points at the node that it meant in the listing that it came from, with or without `--omit-disabled`.
 10. A node's handle never changes once it's in `apply`'s tree, and no two nodes share one.
-11. Applying several overlays at once prints the same text as applying them one at a time, each to the last result.
+11. Applying several overlays at once prints the same text as applying them one at a time, each to the last result. `--omit-disabled` acts after the last overlay, so it belongs on the last of those runs alone.
+12. With `--omit-disabled`, `apply` prints its usual result with only whole lines taken out.
+13. A node that isn't disabled, or below a disabled one, is never left out, and keeps all of its lines.
 
 ## Other rules
 The owner has settled these:
@@ -42,6 +44,7 @@ The rest are the program's own choices:
 - A path counts as named even if a later line of the overlay replaces the one that names it. Its node has to exist, and gets a handle.
 - A path after `&` is spelled like a node's, so `&/soc/` is malformed, and isn't reported as `no such node`.
 - `apply` finishes with each listing before it reads the next, and asks last whether the output is going to that listing's file. So a listing's own mistake or rejection comes before exit code 3, and that comes before anything in a later listing.
-- If the routines disagree on any overlay, `apply` goes on with the walk's numbers, and exit code 4 takes the place of 0 or 1. A later exit code of 2 or 3 stands.
+- If the routines disagree on any overlay, `apply` goes on with the walk's numbers, and exit code 4 takes the place of 0 or 1. A later exit code of 2 or 3 stands, unless it's only that `--omit-disabled` leaves no nodes.
+- Only an `&` reference in the merged tree keeps a node from being left out. One on a line that an overlay has replaced doesn't.
 - Before `bench` times anything, it also compares the routines with a base that leaves just enough room for each overlay, and with one that leaves too little.
 - `bench --nodes` goes up to 2,147,483,647, so that the generated handles always fit. Memory runs out well before that, at about 650 MB for each million nodes.
