@@ -35,3 +35,20 @@ pub fn nodes(text: Str) -> List<Node> {
 
   found
 }
+
+// Where the line of a node's last property ends, or its path's if it has none. Only comments and
+// blank lines are left after that.
+pub fn end_of_properties(node_text: Str) -> Size {
+  var end = node_text.size
+  loop {
+    start = start_of_last_line(node_text[..end])
+    if classify(node_text[start..end]) is not :other { return end }
+    end = start
+  }
+}
+
+pub fn start_of_last_line(text: Str) -> Size {
+  require not text.is_empty()
+
+  text.bytes[..text.size - 1].find_last('\n').map(at => at + 1) else 0
+}

@@ -32,3 +32,8 @@ test "every node of a listing is found, with no text left between them" (seed: u
 
   expect found[found.size - 1].span.end == text.size
 }
+
+test "a node's properties end before the comments and blank lines that follow the last one" {
+  own = each("/a\n", " /a // 1\r\n", "/a\n// 1\n\n  x = 1\n  // 2\n\n  y // é\n")
+  expect end_of_properties("{own}{each("", "\n", " \r\n  // x = 1\n\n// /b\n")}") == own.size
+}

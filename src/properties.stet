@@ -1,4 +1,5 @@
-// Sets properties in one node's text, and leaves its other lines as they are.
+// Reads and sets properties in one node's text, and leaves its other lines as they are.
+import ./listing { blanks }
 import ./outline
 
 // The line has its indentation, its comment and its ending.
@@ -44,4 +45,24 @@ pub fn set_all(node_text: Str, properties: [Property]) -> Text {
 
   trailing.reverse()
   lines.join("") + trailing.join("")
+}
+
+// Whether the whole value of the node's last `status` is the string "disabled".
+pub fn is_disabled(node_text: Str) -> Bool {
+  var end = node_text.size
+  while end > 0 {
+    start = outline.start_of_last_line(node_text[..end])
+    line = node_text[start..end]
+    if outline.classify(line) is :property("status") { return says_disabled(line) }
+    end = start
+  }
+
+  false
+}
+
+fn says_disabled(status_line: Str) -> Bool {
+  after_name = status_line.trim_start_chars(blanks).trim_prefix("status").trim_start_chars(blanks)
+  value = after_name.strip_prefix("=") else return false
+  after_value = value.trim_start_chars(blanks).strip_prefix(`"disabled"`) else return false
+  after_value.is_blank() or after_value.trim_start_chars(blanks).starts_with("//")
 }

@@ -23,3 +23,22 @@ test "the last property is the last of those that are left by then" {
 test "a line that isn't a property is left out" {
   expect with_lines("/a\n", "/a // again\n\n// x\n") == "/a\n"
 }
+
+test is_disabled {
+  "/a\n  status = \"disabled\"\n  reg = 1\n// end\n" => true
+  "/a\r\n\tstatus=\"disabled\"// off\r\n"            => true
+  "/a\n\rstatus\t=\r \"disabled\" \r\n"              => true
+  "/a\nstatus = \"okay\"\nstatus = \"disabled\"\n"   => true
+  "/a\nstatus = \"disabled\"\nstatus-led = 1\n"      => true
+  "/a\nstatus = \"disabled\"\nstatus = \"okay\"\n"   => false
+  "/a\nstatus = \"disabled\"\nstatus // = \"disabled\"\n" => false
+  "/a\nstatus = \"Disabled\"\n"                      => false
+  "/a\nstatus = \"disabled \"\n"                     => false
+  "/a\nstatus = \"disabled\"\"\"\n"                  => false
+  "/a\nstatus = \"disabled\" 1\n"                    => false
+  "/a\nstatus = \"okay\" \"disabled\"\n"             => false
+  "/a\nstatus = \"fail\"  // not \"disabled\"\n"     => false
+  "/a\nlink-status = \"disabled\"\n"                 => false
+  "/a\n// status = \"disabled\"\n"                   => false
+  "/status\n"                                        => false
+}
