@@ -13,6 +13,7 @@ import ./tree { Role, Tree }
 pub const blanks = ascii_set(" \t\r")
 const word_ends = ascii_set(" \t\r\n")
 const string_stops = ascii_set("\"\\\n")
+const fixup_search_stops = ascii_set("&\"/")
 pub const name_chars = ascii_set_where(c => c.is_letter() or c.is_digit() or ",._+-@#?".has(c))
 
 // Where a cell's number is in the text, without its `&`.
@@ -59,6 +60,19 @@ pub fn read(text: Str, may_name_nodes: Bool = false) -> Listing fails scan.Parse
   }
 
   Listing { tree: checked, spans, named }
+}
+
+// The handles that the fixups point at, in some whole lines of a listing that `read` has accepted.
+// A handle that a node gives again isn't among them.
+pub fn fixups(lines: Str) -> List<u32> {
+  var reader = Reader { input: scan.new(lines), may_name_nodes: false }
+  {
+    while not reader.input.is_at_end() { reader.read_toward_fixup() }
+  } catch _ {
+    panic("these lines should have been accepted")
+  }
+
+  take reader.cells
 }
 
 type Reader {
@@ -144,6 +158,18 @@ fn Reader.read_property(edit self) {
     } else {
       _ = @read_cell(:fixup)
     }
+  }
+}
+
+// Reads past the next fixup, or else past the next thing in which an `&` wouldn't start one.
+fn Reader.read_toward_fixup(edit self) {
+  _ = @input.eat_until_one_of(fixup_search_stops)
+  if @input.eat("&") {
+    _ = @read_cell(:fixup)
+  } else if @input.eat("\"") {
+    @skip_string()
+  } else {
+    _ = @input.eat_until('\n')  // This is a comment, or a node's line.
   }
 }
 

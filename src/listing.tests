@@ -1,3 +1,5 @@
+import ./odd_listings
+
 import ./plain
 
 const every_feature = """
@@ -111,4 +113,25 @@ test "damaged input is refused, or else rewritten so that it reads back" (
   for index, cell in overlay.tree.cells {
     expect reread.cells[index] == cell + if reread.roles[index] is :number { 0 } else { 99 }
   }
+}
+
+test fixups {
+  "/a\n  x=&1 2 &0x0B\r\n  y = &007 // &3\n" => [1, 11, 7]
+  "/a // &1\n  // x = &2\n  y// &3\n"        => []
+  `x = "&1" "\"&2" "\\"&3 "//"&4`            => [3, 4]
+  "phandle = 1\nlinux,phandle = 1\nx = 1\n"  => []
+}
+
+test "the search for fixups finds each number that the reader read after an &" (
+  seed: u64,
+  size: u8,
+) {
+  text = odd_listings.valid(seed, 1 + size % 16)
+  found = read(text)
+  var expected = List<u32>()
+  for at, span in found.spans {
+    if text[span.start - 1] == '&' { expected.push(found.tree.cells[at]) }
+  }
+
+  expect fixups(text) == expected
 }
