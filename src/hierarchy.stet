@@ -1,0 +1,32 @@
+// Works out from their paths which nodes are below which. Nodes may be listed in any order, and a
+// node's parent needn't be listed at all.
+
+fn is_below(path: Str, other: Str) -> Bool {
+  rest = path.strip_prefix(other) else return false
+  not rest.is_empty() and (other == "/" or rest.starts_with("/"))
+}
+
+// Two positions among the paths. `parent` is the nearest listed node that `child` is below.
+pub data Link { child: Size, parent: Size }
+
+// Links each node that's below another. A parent's own link comes before those of its children.
+pub fn links(paths: [Str]) -> List<Link> {
+  // Sorting puts all the paths that start with one just after it. Looking up each start of each
+  // path would be simpler, but takes quadratic time on a deep one.
+  var order = List.filled_by(paths.size, at => at)
+  order.sort_by(at => paths[at])
+
+  var found = List<Link>()
+  var prefixes = List<Size>()  // the nodes whose paths this one's starts with, shortest first
+  for child in order {
+    path = paths[child]
+    while prefixes.last() is some(last) and not path.starts_with(paths[last]) { _ = prefixes.pop() }
+    if prefixes.last_where(other => is_below(path, paths[other])) is some(parent) {
+      found.push(Link { child, parent })
+    }
+
+    prefixes.push(child)
+  }
+
+  found
+}
