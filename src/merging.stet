@@ -1,6 +1,7 @@
 // Merges overlays into a tree, which starts as the base and is kept as text.
 import scan
 import ./listing { Listing, Span }
+import ./omitting
 import ./outline { Node }
 import ./properties { Property }
 import ./registry { Handle, Owners, Registry }
@@ -26,6 +27,21 @@ pub fn Board.new(text: Str) -> Board fails scan.ParseError {
 pub fn Board.text(self) -> Text {
   var text = @preamble
   for _, node_text in @nodes { text.add(node_text) }
+  text
+}
+
+// Returns none if no node is left.
+pub fn Board.text_without_disabled(self) -> Text? {
+  is_printed = omitting.choose(@nodes, @registry.handles)
+  if not is_printed.has(true) { return none }
+
+  var text = @preamble
+  for at in 0..@nodes.size {
+    node_text = @nodes.value_at(at)
+    start = if is_printed[at] { 0 } else { outline.end_of_properties(node_text) }
+    text.add(node_text[start..])
+  }
+
   text
 }
 
