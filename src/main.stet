@@ -20,11 +20,16 @@ type Command =
   // print OVERLAY with its handles moved above BASE's
   | renumber(base: cli.File, overlay: cli.File)
   // print BASE with each OVERLAY merged into it, in order
-  | apply(base: cli.File, overlay: Overlays)
+  | apply(base: cli.File, overlay: Overlays, ApplyOptions)
   // time the plain walk against the table-driven remap, on generated trees
   | bench(BenchOptions)
 
 type Overlays = List<cli.File> where it.size > 0
+
+data ApplyOptions {
+  // leave out disabled nodes and those below them, unless what's printed refers to them
+  omit_disabled: Bool,
+}
 
 data BenchOptions {
   // nodes in each tree, by default 1000, 5000 and 20000
@@ -33,6 +38,7 @@ data BenchOptions {
 }
 
 Command is cli.Cli
+ApplyOptions is cli.Cli
 BenchOptions is cli.Cli
 
 const default_node_counts: List<NodeCount> = [1000, 5000, 20_000]
@@ -207,6 +213,7 @@ fn why_rejected(base_highest: Int, handle: Int) -> Text {
 fn apply(
   base_file: cli.File,
   overlay_files: [cli.File],
+  options: ApplyOptions,
   fast: pure fn(take Section, u32) -> Section?,
 ) {
   var board = Board(read_text(base_file)) catch scan.ParseError(e) { fail malformed(base_file, e) }
@@ -229,7 +236,16 @@ fn apply(
     check_not_output(file)
   }
 
-  print(board.text())
+  if not options.omit_disabled {
+    print(board.text())
+  } else if board.text_without_disabled() is some(text) {
+    print(text)
+  } else {
+    emptied = "no nodes are left without the disabled ones"
+    if not routines_agree { fail disagreement(emptied) }
+    fail Failure { problem: :bad_input, message: emptied }
+  }
+
   if not routines_agree { fail disagreement("the output is the plain walk's") }
 }
 
@@ -262,7 +278,7 @@ fn run(fast: pure fn(take Section, u32) -> Section?) -> u8 {
   {
     match command {
       :renumber(base, overlay) => renumber(base, overlay, fast)
-      :apply(base, overlays) => apply(base, overlays, fast)
+      :apply(base, overlays, options) => apply(base, overlays, options, fast)
       :bench(options) => bench(options, fast)
     }
   } catch e {

@@ -225,11 +225,11 @@ test "renumber matches a simple model" (nodes: List<ModelNode>, distance: u8, is
 }
 
 // The overlays are named first, second and third.
-fn apply_texts(base: Str, overlays: [Text]) -> CommandResult {
+fn apply_texts(base: Str, overlays: [Text], command: Str = "apply") -> CommandResult {
   names = ["first", "second", "third"][..overlays.size]
   write_file("base", base)
   for n, name in names { write_file("./{name}", overlays[n]) }
-  run_command("apply base {names.join(" ")}")
+  run_command("{command} base {names.join(" ")}")
 }
 
 fn rejection_of(name: Str) -> Text {
@@ -402,6 +402,68 @@ test "if the routines disagree on any overlay, apply goes by the walk, and says 
       == CommandResult { ..warned, stdout: "{gpio_base}/a\nphandle = 8\n/b\n" }
     expect apply_texts("/\nphandle = 0xfffffffe", ["/a\nphandle = 1"])
       == failure(4, "{refusal}, and {rejection_of("first")}")
+  })
+}
+
+const omit = "apply --omit-disabled"
+
+test "apply leaves a disabled node out only with --omit-disabled" with scenarios {
+  top = "// A small chip.\n/\n  model = \"Example board\"\n\n/soc/gpio@9000\n  phandle = 1\n\n"
+    + "// The first port.\n/soc/uart@a000\n"
+  unused = "  status = \"disabled\"  // until a board needs it\n  reg = 0xa000 0x100\n"
+  used = "  status = \"okay\"\n  reg = 0xa000 0x100\n  reset-gpios = &1 2 0\n"
+  heading = "\n// The second port.\n"
+  second =
+    "/soc/uart@b000\n  status = \"disabled\"\n  // Its reset line.\n\n  reset-gpios = &1 3 0\n"
+  end = "\n// The end.\n"
+  chip = "{top}{unused}{heading}{second}{end}"
+  serial = "/soc/uart@a000\n  status = \"okay\"\n  reset-gpios = &/soc/gpio@9000 2 0\n"
+  with_tool(() => {
+    expect apply_texts(chip, [serial])
+      == CommandResult { stdout: "{top}{used}{heading}{second}{end}" }
+    expect apply_texts(chip, [serial], omit)
+      == CommandResult { stdout: "{top}{used}{heading}{end}" }
+  })
+}
+
+const all_off = "/\n  status = \"disabled\"\n"
+const none_left = "no nodes are left without the disabled ones"
+
+test "--omit-disabled prints nothing if no node would be left" with scenarios {
+  with_tool(() => {
+    expect apply_texts("// A board.\n/\n/soc\n  status = \"okay\"\n", [all_off], omit)
+      == failure(2, none_left)
+  })
+}
+
+test "what fails without --omit-disabled fails first with it, even in a node that's off"
+    with scenarios {
+  with_tool(() => {
+    spare = "/spare\n  status = \"disabled\"\n  phandle = 1\n"
+    expect apply_texts("/gpio\n  phandle = 0xfffffffe\n", [spare], omit)
+      == failure(1, rejection_of("first"))
+    expect apply_texts(all_off, ["/a\n  to = &/b\n"], omit)
+      == failure(2, "first:2:8: no such node: /b")
+    expect apply_texts(all_off, ["/a", ""], omit) == no_nodes("second")
+  })
+}
+
+test "a disagreement is still reported with --omit-disabled" with scenarios {
+  with_program(main_with_idle_remap, () => {
+    warned = failure(4, "{refusal}, and the output is the plain walk's")
+    expect apply_texts(gpio_base, ["/a\nphandle = 1\nstatus = \"disabled\""], omit)
+      == CommandResult { ..warned, stdout: gpio_base }
+    expect apply_texts(gpio_base, ["{all_off}phandle = 1"], omit)
+      == failure(4, "{refusal}, and {none_left}")
+  })
+}
+
+test "only apply takes --omit-disabled" with scenarios {
+  with_tool(() => {
+    write_file("base", "/a\n  phandle = 1\n")
+    write_file("overlay", "/b\n  status = \"disabled\"\n")
+    outcome = run_command(each("renumber --omit-disabled base overlay", "bench --omit-disabled"))
+    expect outcome.exit_code == 2 and outcome.stdout == ""
   })
 }
 
