@@ -1,5 +1,6 @@
 // Works out from their paths which nodes are below which. Nodes may be listed in any order, and a
 // node's parent needn't be listed at all.
+import parallel
 
 fn is_below(path: Str, other: Str) -> Bool {
   rest = path.strip_prefix(other) else return false
@@ -14,7 +15,7 @@ pub fn links(paths: [Str]) -> List<Link> {
   // Sorting puts all the paths that start with one just after it. Looking up each start of each
   // path would be simpler, but takes quadratic time on a deep one.
   var order = List.filled_by(paths.size, at => at)
-  order.sort_by(at => paths[at])
+  parallel.sort_by(edit order, at => paths[at])
 
   var found = List<Link>()
   var prefixes = List<Size>()  // the nodes whose paths this one's starts with, shortest first

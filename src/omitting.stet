@@ -1,5 +1,6 @@
 // Chooses which of a merged tree's nodes `--omit-disabled` prints.
 import graph { Graph }
+import parallel
 import ./hierarchy { Link }
 import ./listing
 import ./properties
@@ -8,23 +9,40 @@ import ./registry { Handle }
 // `nodes` has each one's text by its path. Returns a flag for each, in order.
 pub fn choose(nodes: Map<Text, Text>, handles: Map<Text, Handle>) -> List<Bool> {
   links = hierarchy.links(List.filled_by(nodes.size, at => nodes.key_at(at)[..]))
-  is_off = disabled_or_below(nodes.map((_, text) => properties.is_disabled(text)), links)
-
-  var owners = Map<u32, Size>()  // of the handles that could be left out
-  for at in 0..nodes.size {
-    if is_off[at] and handles.get(nodes.key_at(at)) is some(handle) { owners[handle] = at }
-  }
+  is_disabled = parallel.filled_by(nodes.size, at => properties.is_disabled(nodes.value_at(at)))
+  is_off = disabled_or_below(is_disabled, links)
 
   // A node needs those that it refers to, or its references would point at nothing. It needs its
   // parent too, which may be all that says that it's off.
+  owners = owners_among(nodes, handles, is_off)
+  referents = parallel.filled_by(nodes.size, at => {
+    listing.fixups(nodes.value_at(at)).filter_map(handle => owners.get(handle))
+  })
+
   var needs = links.map(link => (Int(link.child), Int(link.parent)))
-  for at in 0..nodes.size {
-    for handle in listing.fixups(nodes.value_at(at)) {
-      if owners.get(handle) is some(owner) { needs.push((at, owner)) }
-    }
+  for at, others in referents {
+    for other in others { needs.push((at, other)) }
   }
 
   on_or_needed(is_off, needs)
+}
+
+// Where the node that has each handle is, for those that are off.
+fn owners_among(
+  nodes: Map<Text, Text>,
+  handles: Map<Text, Handle>,
+  is_off: [Bool],
+) -> Map<u32, Size> {
+  own = parallel.filled_by(nodes.size, at => {
+    if is_off[at] { handles.get(nodes.key_at(at)) } else { none }
+  })
+
+  var owners = Map<u32, Size>()
+  for at, handle in own {
+    if handle is some(number) { owners[number] = at }
+  }
+
+  owners
 }
 
 fn disabled_or_below(take is_disabled: List<Bool>, links: [Link]) -> List<Bool> {
