@@ -281,3 +281,43 @@ test "a plain number, a string, a comment or a line that's been replaced keeps n
   expect trimmed("/a\n{off}  phandle = 1\n{user}  y = &1\n", ["/b\n  y = &/a\n  y\n"])
     == "{user}  y\n"
 }
+
+test "leaving out disabled nodes matches a slow model" (seed: u64) {
+  stack = small_boards.with_statuses(seed, small_boards.stack(seed))
+  texts = stack.map(lines => small_boards.text_of(lines))
+  var model = stack[0]
+  for n in 1..stack.size {
+    model = small_boards.merged(model, stack[n]) else return
+    expect trimmed(texts[0], texts[1..n + 1])
+      == small_boards.without_disabled(model).map(lines => small_boards.text_of(lines))
+  }
+}
+
+test "leaving out nodes only takes out lines, breaks no reference and turns no node on" (
+  seed: u64,
+) {
+  stack = small_boards.with_statuses(seed, small_boards.stack(seed))
+  texts = stack.map(lines => small_boards.text_of(lines))
+  whole = merged(texts[0], texts[1..]) else return
+  result = trimmed(texts[0], texts[1..]) else return
+
+  var rest = outline.lines(whole)
+  for line in outline.lines(result) {
+    at = rest.find(line) else panic("this line isn't in the usual result, or is out of order")
+    rest.remove_range(0, at + 1)
+  }
+
+  // A base is refused if one of its references points at nothing.
+  expect merged(result, []) == result
+  expect handles_in(result).all((path, handle) => handles_in(whole)[path] == handle)
+
+  // Each node keeps all that were above it, so one that was off still is.
+  left = outline.nodes(result).map(node => node.path)
+  for node in outline.nodes(whole) {
+    if left.any(path => path.starts_with("{node.path.trim_suffix("/")}/")) {
+      expect left.has(node.path)
+    }
+  }
+
+  expect trimmed(result) == result
+}

@@ -68,6 +68,30 @@ fn listing(edit rng: random.Rng, paths: [Text], nameable: [Text]) -> List<Line> 
   lines
 }
 
+// Gives about half of the nodes a `status` line or two.
+pub fn with_statuses(seed: u64, listings: [List<Line>]) -> List<List<Line>> {
+  var rng = random.new(~seed)
+  listings.map(lines => {
+    var new_lines = List<Line>()
+    for old_line in lines {
+      new_lines.push(old_line)
+      if old_line.kind is not :node(_) { continue }
+      for _ in 0..rng.below(2) * (1 + rng.below(2)) { new_lines.push(status_line(edit rng)) }
+    }
+
+    new_lines
+  })
+}
+
+const disabled = Part.words(`"disabled"`)
+
+// Its value is the part `disabled` just if that's all of it.
+fn status_line(edit rng: random.Rng) -> Line {
+  name = Part.words(pick(edit rng, ["status = ", "status=", "status\t=\r"]))
+  other = Part.words(pick(edit rng, [`"okay"`, `"Disabled"`, `"disabled" 1`, `1 // "disabled"`]))
+  line(edit rng, :property("status"), [name, if rng.below(2) == 0 { disabled } else { other }])
+}
+
 fn body_line(edit rng: random.Rng, owned: [(Text, Int)], nameable: [Text]) -> Line {
   if rng.below(4) == 0 {
     return line(edit rng, :other, [:words(pick(edit rng, ["", "// x"]))])
@@ -150,6 +174,47 @@ fn resolved(part: Part, tree: [Line]) -> Part {
   :path(path) = part else return part
   number = handle_of(tree, path) else panic("it has just been given one")
   :handle(number, "{number}")
+}
+
+// Returns none if no node is left.
+pub fn without_disabled(tree: [Line]) -> List<Line>? {
+  listed = all_paths.filter(path => not places_of(tree, path).is_empty())
+  var printed = listed.filter(path => not is_off(tree, path))
+  while listed.first_where(path => not printed.has(path) and is_needed(tree, path, printed))
+      is some(path) {
+    printed.push(path)
+  }
+
+  if printed.is_empty() { return none }
+  var rest = copy tree
+  for path in listed.filter(path => not printed.has(path)) {
+    own = places_of(rest, path)
+    rest.remove_range(own[0], own[own.size - 1] + 1)
+  }
+
+  rest
+}
+
+// Whether the node is disabled, or below one that is.
+fn is_off(tree: [Line], path: Str) -> Bool {
+  all_paths.any(other => is_disabled(tree, other) and (other == path or is_below(path, other)))
+}
+
+fn is_disabled(tree: [Line], path: Str) -> Bool {
+  last = places_of(tree, path).last_where(at => tree[at].kind is :property("status"))
+  last is some(at) and tree[at].parts.has(disabled)
+}
+
+fn is_below(path: Str, other: Str) -> Bool {
+  if other == "/" { path != "/" } else { path.starts_with("{other}/") }
+}
+
+fn is_needed(tree: [Line], path: Str, printed: [Text]) -> Bool {
+  printed.any(other => {
+    parts = places_of(tree, other).flat_map(at => tree[at].parts)
+    is_below(other, path)
+      or parts.any(part => part is :handle(number, _) and handle_of(tree, path) == number)
+  })
 }
 
 fn set(edit tree: List<Line>, path: Str, line: Line) {
