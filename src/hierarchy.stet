@@ -2,7 +2,16 @@
 // node's parent needn't be listed at all.
 import parallel
 
+// `path` starts with `other` and then a slash, or else `other` is the root.
+pub spec fn lies_below(path: [u8], other: [u8]) -> Bool {
+  other.size < path.size
+    and (every at, byte in other { path[at] == byte })
+    and (path[other.size] == '/' or (other.size == 1 and other[0] == '/'))
+}
+
 fn is_below(path: Str, other: Str) -> Bool {
+  claim if result { lies_below(path, other) }
+
   rest = path.strip_prefix(other) else return false
   not rest.is_empty() and (other == "/" or rest.starts_with("/"))
 }
@@ -12,6 +21,12 @@ pub data Link { child: Size, parent: Size }
 
 // Links each node that's below another. A parent's own link comes before those of its children.
 pub fn links(paths: [Str]) -> List<Link> {
+  claim every link in result {
+    link.child < paths.size
+      and link.parent < paths.size
+      and lies_below(paths[link.child], paths[link.parent])
+  }
+
   // Sorting puts all the paths that start with one just after it. Looking up each start of each
   // path would be simpler, but takes quadratic time on a deep one.
   var order = List.filled_by(paths.size, at => at)

@@ -32,7 +32,7 @@ pub fn Board.text(self) -> Text {
 
 // Returns none if no node is left.
 pub fn Board.text_without_disabled(self) -> Text? {
-  is_printed = omitting.choose(@nodes, @registry.handles)
+  is_printed = omitting.choose(@nodes, @registry)
   if not is_printed.has(true) { return none }
 
   var text = @preamble

@@ -1,52 +1,69 @@
 // Chooses which of a merged tree's nodes `--omit-disabled` prints.
 import graph { Graph }
 import parallel
-import ./hierarchy { Link }
+import ./hierarchy { lies_below }
 import ./listing
 import ./properties
-import ./registry { Handle }
+import ./registry { Registry }
 
-// `nodes` has each one's text by its path. Returns a flag for each, in order.
-pub fn choose(nodes: Map<Text, Text>, handles: Map<Text, Handle>) -> List<Bool> {
+// Each node's text by its path, in order.
+type Nodes = Map<Text, Text>
+
+// Returns a flag for each node, which says whether it's printed.
+pub fn choose(nodes: Nodes, registry: Registry) -> List<Bool> {
+  claim result.size == nodes.size
+
+  // A node is only left out if it's disabled, or below one that is.
+  claim every at, is_printed in result { is_printed or is_disabled_or_below(nodes, at) }
+
+  // No node is left out whose handle a printed one refers to.
+  claim every at, is_printed in result {
+    if is_printed {
+      every handle in listing.fixups(nodes.value_at(at)) {
+        every other in 0..nodes.size {
+          if has_handle(nodes, registry, other, handle) { result[other] }
+        }
+      }
+    }
+  }
+
   links = hierarchy.links(List.filled_by(nodes.size, at => nodes.key_at(at)[..]))
-  is_disabled = parallel.filled_by(nodes.size, at => properties.is_disabled(nodes.value_at(at)))
-  is_off = disabled_or_below(is_disabled, links)
+  is_off = find_off(nodes, links)
 
   // A node needs those that it refers to, or its references would point at nothing. It needs its
   // parent too, which may be all that says that it's off.
-  owners = owners_among(nodes, handles, is_off)
-  referents = parallel.filled_by(nodes.size, at => {
-    listing.fixups(nodes.value_at(at)).filter_map(handle => owners.get(handle))
-  })
-
-  var needs = links.map(link => (Int(link.child), Int(link.parent)))
-  for at, others in referents {
-    for other in others { needs.push((at, other)) }
-  }
-
+  var needs = references(nodes, registry, is_off)
+  for link in links { needs.push((link.child, link.parent)) }
   on_or_needed(is_off, needs)
 }
 
-// Where the node that has each handle is, for those that are off.
-fn owners_among(
-  nodes: Map<Text, Text>,
-  handles: Map<Text, Handle>,
-  is_off: [Bool],
-) -> Map<u32, Size> {
-  own = parallel.filled_by(nodes.size, at => {
-    if is_off[at] { handles.get(nodes.key_at(at)) } else { none }
-  })
+spec fn is_disabled_or_below(nodes: Nodes, at: Int) -> Bool {
+  require 0 <= at < nodes.size
 
-  var owners = Map<u32, Size>()
-  for at, handle in own {
-    if handle is some(number) { owners[number] = at }
+  any other in 0..nodes.size {
+    properties.is_disabled(nodes.value_at(other))
+      and (other == at or lies_below(nodes.key_at(at), nodes.key_at(other)))
   }
-
-  owners
 }
 
-fn disabled_or_below(take is_disabled: List<Bool>, links: [Link]) -> List<Bool> {
-  var is_off = is_disabled
+spec fn has_handle(nodes: Nodes, registry: Registry, at: Int, handle: u32) -> Bool {
+  0 <= at < nodes.size and registry.handles.get(nodes.key_at(at)) is some(own) and own == handle
+}
+
+// A node is off if it's disabled, or below one that is.
+fn find_off(nodes: Nodes, links: [hierarchy.Link]) -> List<Bool> {
+  proved require every link in links {
+    link.child < nodes.size
+      and link.parent < nodes.size
+      and lies_below(nodes.key_at(link.child), nodes.key_at(link.parent))
+  }
+
+  claim result.size == nodes.size
+  claim every at, is_off in result {
+    if is_off { is_disabled_or_below(nodes, at) }
+  }
+
+  var is_off = parallel.filled_by(nodes.size, at => properties.is_disabled(nodes.value_at(at)))
   for link in links {
     if is_off[link.parent] { is_off[link.child] = true }
   }
@@ -54,8 +71,94 @@ fn disabled_or_below(take is_disabled: List<Bool>, links: [Link]) -> List<Bool> 
   is_off
 }
 
+// Pairs each node with each one that it refers to, if that's off.
+fn references(nodes: Nodes, registry: Registry, is_off: [Bool]) -> List<(Int, Int)> {
+  require is_off.size == nodes.size
+  claim every at in 0..nodes.size {
+    every handle in listing.fixups(nodes.value_at(at)) {
+      every other in 0..nodes.size {
+        if is_off[other] and has_handle(nodes, registry, other, handle) { result.has((at, other)) }
+      }
+    }
+  }
+
+  owners = owners_among(nodes, registry, is_off)
+  referents = parallel.filled_by(nodes.size, at => {
+    listing.fixups(nodes.value_at(at)).filter_map(handle => owners.get(handle))
+  })
+
+  var pairs = List<(Int, Int)>()
+  for at, others in referents {
+    invariant every i in 0..at {
+      every other in referents[i] { pairs.has((i, other)) }
+    }
+
+    for n, other in others {
+      invariant every i in 0..at {
+        every done in referents[i] { pairs.has((i, done)) }
+      }
+
+      invariant every k in 0..n { pairs.has((at, others[k])) }
+
+      pairs.push((at, other))
+    }
+  }
+
+  pairs
+}
+
+// Where the node that has each handle is, for those that are off.
+fn owners_among(nodes: Nodes, registry: Registry, is_off: [Bool]) -> Map<u32, Size> {
+  require is_off.size == nodes.size
+  claim every at in 0..nodes.size {
+    if is_off[at] and registry.handles.get(nodes.key_at(at)) is some(handle) {
+      result.get(handle) == at
+    }
+  }
+
+  own = parallel.filled_by(nodes.size, at => {
+    if is_off[at] { registry.handles.get(nodes.key_at(at)) } else { none }
+  })
+
+  // No two nodes share a handle, so no entry is written over.
+  prove every at in 0..nodes.size { nodes.position(nodes.key_at(at)) == at }
+
+  prove every at, handle in own {
+    if handle is some(number) { registry.handles.get(nodes.key_at(at)) == number }
+  }
+
+  prove every at, handle in own {
+    every other in 0..at { handle is none or own[other] != handle }
+  }
+
+  var owners = Map<u32, Size>()
+  for at, handle in own {
+    invariant every i in 0..at {
+      if own[i] is some(number) { owners.get(number) == i }
+    }
+
+    if handle is some(number) { owners[number] = at }
+  }
+
+  owners
+}
+
 // In each of `needs`, the first node can't be printed without the second.
 fn on_or_needed(is_off: [Bool], needs: [(Int, Int)]) -> List<Bool> {
+  claim result.size == is_off.size
+  claim every at, off in is_off { off or result[at] }
+  claim every need in needs {
+    if result[need.0] { result[need.1] }
+  }
+
   needed = Graph.from_edges(is_off.size, needs) else panic("memory should run out first")
-  needed.descendants(is_off.map(off => not off))
+  var on = List<Int>(), is_printed = List.filled(is_off.size, false)
+  for at, off in is_off {
+    invariant every i in 0..at { is_off[i] or on.has(i) }
+
+    if not off { on.push(at) }
+  }
+
+  _ = needed.mark_reached(edit is_printed, on, (_, _) => true)
+  is_printed
 }
