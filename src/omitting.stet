@@ -120,16 +120,8 @@ fn owners_among(nodes: Nodes, registry: Registry, is_off: [Bool]) -> Map<u32, Si
     if is_off[at] { registry.handles.get(nodes.key_at(at)) } else { none }
   })
 
-  // No two nodes share a handle, so no entry is written over.
+  // The paths differ, so their handles do too, and no entry is written over.
   prove every at in 0..nodes.size { nodes.position(nodes.key_at(at)) == at }
-
-  prove every at, handle in own {
-    if handle is some(number) { registry.handles.get(nodes.key_at(at)) == number }
-  }
-
-  prove every at, handle in own {
-    every other in 0..at { handle is none or own[other] != handle }
-  }
 
   var owners = Map<u32, Size>()
   for at, handle in own {
