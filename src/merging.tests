@@ -211,6 +211,7 @@ test "a damaged overlay is refused, or else gives a listing that can be a base" 
   overlay = odd_listings.damaged(seed, size % 5).utf8_lossy()
   result = (merged(base, [overlay]) catch _ { none }) else return
   expect merged(result, []) == result
+  expect trimmed(base, [overlay]) == result  // None of these nodes has a status.
 }
 
 // Returns none if no node is left.
