@@ -19,7 +19,7 @@ All three commands run both routines, and refuse the table-driven one if they di
 
 It reads the listings in pieces, on all cores, and runs the routines on each piece's handles and fixups, without its plain numbers. On 4 cores with AVX-512, two listings of 2 million nodes and 290 MB each take about 0.15 s and 50 MB, or 0.2 s if the output goes to a file. A listing that comes through a pipe is held in memory. A malformed one is too, and takes a second or two at that size, since a slower reader finds the mistake.
 
-`apply` merges overlays into the base, and prints the result. See [Applying overlays](#applying-overlays).
+`apply` merges overlays into the base, and prints the result. See [Applying overlays](#applying-overlays), and for `--omit-disabled`, [Leaving out disabled nodes](#leaving-out-disabled-nodes).
 
 `bench` generates 8 bases and overlays of each size, and times a call of each routine:
 
@@ -34,7 +34,7 @@ Only the renumbering is timed. Reading the listings, which includes filling in t
 |-|-|
 | 0 | Success. |
 | 1 | An overlay is rejected, since a handle would exceed 0xfffffffe. Nothing is printed. |
-| 2 | The command line is wrong, or a listing is unreadable, malformed or was emptied by `>`. Or a path names no node. Or an overlay of over 1 MiB changed before `renumber` had printed all of it. |
+| 2 | The command line is wrong, or a listing is unreadable, malformed or was emptied by `>`. Or a path names no node, or `--omit-disabled` leaves no nodes. Or an overlay of over 1 MiB changed before `renumber` had printed all of it. |
 | 3 | The output couldn't be written. Or `renumber`'s is going to the overlay's own file and is too short to replace it, or `apply`'s is going to any of its listings. |
 | 4 | The routines disagree. `renumber` and `apply` go by the plain walk, and `bench` stops. |
 | 141 | The output's reader went away, as after `\| head`. |
@@ -93,6 +93,31 @@ The command above prints the base, and then the nodes that the two overlays adde
 
 Everything is held in memory. Fifty overlays of 1,000 nodes on a base of 200,000 take about 0.3 s and 90 MB, and a base of 2 million nodes and 290 MB takes 3.6 s and 1.3 GB.
 
+## Leaving out disabled nodes
+
+`apply --omit-disabled BASE OVERLAY...` merges as usual, and then leaves each disabled node out of what it prints, with the nodes below it.
+
+- **A node is disabled** if the whole value of its last `status` line is the one string `"disabled"`, spelled exactly so. That's decided after the last overlay, so an overlay can turn a node on or off. If you apply overlays in several runs, give the option only to the last.
+- **A node is below another** if its path starts with the other's and then `/`, wherever it's listed and whatever its own status. So `/soc/uart2` isn't below `/soc/uart`. Every other node is below `/`.
+- **A node's lines** go from its path to its last property, with any comments and blank lines between those. All other lines stay, and so do gaps among the handles.
+- **A node is still printed if a printed node has an `&` reference to it,** since that would otherwise point at nothing. So are the nodes above it, which keeps it disabled, and whatever those refer to in turn. To be rid of it, disable the node that refers to it, or replace that property.
+- **A plain number keeps no node,** since it can't be told from any other number. So in an overlay, name the base's nodes by their paths.
+- **Whatever fails without the option** fails in the same way, first. If no node would be left, nothing is printed, and the exit code is 2.
+
+With this as the merged tree, only `/spi` and `/spi/flash` are left out:
+
+    /uart
+      clocks = &1
+    /pll
+      status = "disabled"
+      phandle = 1
+    /spi
+      status = "disabled"
+    /spi/flash
+      status = "okay"
+
+On 4 cores, the option adds 10% to 30% to the time for a base of 2 million nodes, and no memory to speak of. It sorts the paths, so it can double the time if they come in random order and have hardly any properties.
+
 ## Before you merge
 
 `renumber` accepts both of these without a word, and each can spoil a merge. `apply` takes care of the first, and of the second if you name the base's nodes by their paths.
@@ -130,6 +155,14 @@ Most of the proofs start from the *places* in a listing's text where its handles
 - Each named node has a handle afterward, unless the last valid one is taken. Those that need one get the next numbers, with none skipped.
 - The number that's chosen for each fixup, and for each path, is the handle that its node has once that overlay is merged. No plain number is chosen to be replaced.
 
+**Leaving out disabled nodes**
+
+These are about which nodes are chosen to be printed. Reading a node's status and its references is only tested, and so is writing the text.
+- A node is only left out if it's disabled, or below one that is.
+- No node is left out if a printed one refers to its handle in `apply`'s record.
+
+That the others really are left out is only tested, and so is that a printed node keeps the ones above it.
+
 The compiler checks that the program writes to no file but its output, so the base isn't changed unless you send the output there.
 
 ### Checked on every run
@@ -145,6 +178,6 @@ These are compared with a plain version, on generated and damaged listings:
 - Finding the place of every handle and fixup and of nothing else, and telling when a node repeats its own handle. That includes what the proofs above take for granted.
 - Keeping each piece with its own part of the text.
 
-`apply`'s whole output is compared with a slow model's, on generated stacks of overlays. That covers where each line goes, how numbers are spelled, and the order in which named nodes get their handles. Tests on those stacks also check that every printed reference points at the node that it meant, and that applying them at once prints the same as applying them one at a time.
+`apply`'s whole output is compared with a slow model's, on generated stacks of overlays. That covers where each line goes, how numbers are spelled, and the order in which named nodes get their handles. Tests on those stacks also check that every printed reference points at the node that it meant, and that applying them at once prints the same as applying them one at a time. The output with `--omit-disabled` is compared with the model's too, and is checked to be the usual result less some whole lines, and to be valid as a base.
 
 Opening the files, noticing that the output is going to one of them, printing the pieces in order, the messages, the exit codes and the benchmark are only tested too. Apart from the two routines, no code is proved never to crash or hang.
