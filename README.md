@@ -127,41 +127,47 @@ On 4 cores, the option adds 10% to 30% to the time for a base of 2 million nodes
 
 ## What's proved
 
-Most of the proofs start from the *places* in a listing's text where its handles and fixups were found. Finding those is only tested.
+`renumber` cuts each listing into *pieces* of whole nodes, and finds the *place* in the text of each handle and fixup. Its proofs take for granted that each piece starts on a new line, and that each place has a well-formed 32-bit number of its own. Cutting the pieces and finding the places are only tested.
 
-**Reading**
-- `renumber` never succeeds unless it has read a node from each listing, which is a line that starts with a single `/`, after any blanks. This takes for granted that each piece starts on a new line. That one node is enough, wherever it is, is only tested.
-- Each handle and fixup has the value of the number that's written at its place, in decimal or hex. This takes for granted that a well-formed 32-bit number is there.
-- The handles and fixups pass `renumber`'s check exactly when each handle is valid and belongs to one node, and each fixup points at one of them. The same is proved of the plain version of that check.
+**Reading `renumber`'s listings**
+- `renumber` never succeeds unless it has read a node from each listing, which is a line that starts with a single `/`, after any blanks. It's only tested that one node is enough.
+- Each handle and fixup has the value of the number that's written at its place, in decimal or hex.
+- The handles and fixups pass `renumber`'s check exactly when each handle is valid and belongs to one node, and each fixup points at one of them. The same is proved of the check that `apply` and `bench` use.
 - The number that the overlay is moved by is the highest of the base's handles, or 0 if it has none.
-- In `bench`, a tree's table has every handle and fixup, in order, and no plain number.
 
-**Renumbering**
-- The remap gives the same numbers as the walk, and rejects the same ones. Neither crashes or hangs.
+**The two routines**
+- The remap gives the same numbers as the walk, and rejects the same overlays. Neither crashes or hangs.
+- The table that `bench` gives them has every handle and fixup that was read, in order, and no plain number.
+
+**Moving the handles, in `renumber`**
 - The routines are found to agree exactly when they gave the same answer for every piece. Whatever a faulty one answers for a piece, the walk's numbers are used.
 - The whole overlay is rejected exactly when a handle would go past 0xfffffffe. Otherwise every handle and fixup, in every piece, goes up by the same amount.
 - Every renumbered handle is above all of the base's, is at most 0xfffffffe, and belongs to one node. Every local fixup points at the same node as before, whichever piece that's in.
 - Once both listings have been read, `renumber` starts printing the overlay exactly when it fits, though it may refuse to print over the overlay's own file. It only succeeds if it finishes. What it prints from is the overlay that it read, moved above the base that it read.
 
 **Writing `renumber`'s output**
-- A piece's new text is its old text with the new number at each place, and no other byte changed. This takes for granted that each place has a well-formed 32-bit number, which ends before the next.
+- A piece's new text is its old text with the new number at each place, and no other byte changed.
 - A new number reads back as itself, and one in hex stays in hex and is no narrower.
 
 **Applying**
 
-`apply` keeps a record of each node's handle, and these are about that record. They start from which node has which handle in each listing. Finding that is only tested, and so is that the printed text matches the record.
+`apply` keeps a record of each node's handle. These rules are proved of that record, and not of the printed text.
 - No two nodes share a handle, none is above 0xfffffffe, and an overlay never changes a handle that a node already has.
 - A node that gets its handle from an overlay gets that number plus the tree's highest. An overlay's own handles are found to fit exactly when none of those would go past 0xfffffffe.
 - Each named node has a handle afterward, unless the last valid one is taken. Those that need one get the next numbers, with none skipped.
 - The number that's chosen for each fixup, and for each path, is the handle that its node has once that overlay is merged. No plain number is chosen to be replaced.
 
+The rest of merging is only tested. That includes reading each listing's numbers, finding which node has which handle, and writing the text, since `apply` doesn't use `renumber`'s code for those. It's also only tested that `apply` merges every overlay that fits, in order, and that it reports a disagreement between the routines.
+
 **Leaving out disabled nodes**
 
 These are about which nodes are chosen to be printed. Reading a node's status and its references is only tested, and so is writing the text.
 - A node is only left out if it's disabled, or below one that is.
-- No node is left out if a printed one refers to its handle in `apply`'s record.
+- No node is left out if a printed one has an `&` reference to it. A node that's only referred to by a plain number can be left out.
 
-That the others really are left out is only tested, and so is that a printed node keeps the ones above it.
+It's only tested that the other disabled nodes, and those below them, really are left out, and that a printed node keeps the ones above it.
+
+**Files**
 
 The compiler checks that the program writes to no file but its output, so the base isn't changed unless you send the output there.
 
