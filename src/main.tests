@@ -105,11 +105,7 @@ test "a base with no nodes is refused, and is named even if the overlay has none
 }
 
 test "an overlay with no nodes is refused" with scenarios {
-  with_tool(() => {
-    // If its lines end in CR alone, all of it is one comment.
-    overlay = each("", "// A clock.\n{clock_overlay}".replace("\n", "\r"))
-    expect renumber_texts(gpio_base, overlay) == no_nodes("overlay")
-  })
+  with_tool(() => { expect renumber_texts(gpio_base, "") == no_nodes("overlay") })
 }
 
 test "blanks and comments are refused, until a node is put anywhere among them" (
@@ -137,6 +133,37 @@ test "a listing with no nodes and another mistake is refused for that mistake" w
 
     write_file("base", concat(["// ", [u8(0xff)]]))
     expect run_command("renumber base overlay") == failure(2, "base:1:4: expected UTF-8 text")
+  })
+}
+
+fn hidden_text(place: Str) -> CommandResult {
+  failure(2, "{place}: this comment has text after a CR, but lines must end in LF or CR LF")
+}
+
+test "a listing is refused if a comment hides text behind a CR" with scenarios {
+  with_tool(() => {
+    expect renumber_texts("/ // root\r/a\r  phandle = 7\r", clock_overlay)
+      == hidden_text("base:1:10")
+    expect renumber_texts(gpio_base, "/osc // a clock\r\n  rate =\r5 // Hz\r\r  phandle = 1\n")
+      == hidden_text("overlay:2:17")
+    expect apply_texts("/uart\n  status = \"disabled\"\n", ["/uart // on\r  status = \"okay\"\r"])
+      == hidden_text("first:1:12")
+  })
+}
+
+test "text that's hidden behind a CR is reported before the lack of nodes" with scenarios {
+  with_tool(() => {
+    expect renumber_texts(gpio_base, "// A clock.\n{clock_overlay}".replace("\n", "\r"))
+      == hidden_text("overlay:1:12")
+  })
+}
+
+test "a CR is allowed at a comment's end, in a string and as a blank" with scenarios {
+  with_tool(() => {
+    base = "/gpio // a bank\r\r\n  phandle =\r7 // its handle\r \t\n"
+    top = "/osc\r// a clock\r\n  label = \"a // b\rc\"\n"
+    expect renumber_texts(base, "{top}  phandle = 1 // the last line\r")
+      == CommandResult { stdout: "{top}  phandle = 8 // the last line\r" }
   })
 }
 
