@@ -167,6 +167,27 @@ test "a CR is allowed at a comment's end, in a string and as a blank" with scena
   })
 }
 
+test "any listing is refused at the first CR that hides text, and for no other CR" (
+  seed: u64,
+  size: u8,
+) with scenarios {
+  text = odd_listings.with_more_crs(seed, 1 + size % 4)
+  with_tool(() => {
+    write_file("root", "/\n")
+    write_file("odd", text)
+    for command in ["renumber", "apply", omit] {
+      for operands in ["odd root", "root odd"] {
+        outcome = run_command("{command} {operands}")
+        if odd_listings.place_of_hiding_cr(text) is some(place) {
+          expect outcome == hidden_text("odd:{place}")
+        } else {
+          expect outcome.exit_code == 0 and outcome.stderr == ""
+        }
+      }
+    }
+  })
+}
+
 test "a base with a node but no handles leaves the overlay unchanged" with scenarios {
   with_tool(() => {
     expect renumber_texts("// A bare root.\n\n/", clock_overlay)

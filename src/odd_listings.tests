@@ -44,6 +44,53 @@ pub fn damaged(seed: u64, node_count: Size) -> List<u8> {
   text
 }
 
+// Returns a listing with more CRs, in places where they can spoil nothing but a comment: beside a
+// blank, anywhere in a comment, and in place of the LF that ends one.
+pub fn with_more_crs(seed: u64, node_count: Size) -> Text {
+  var rng = random.new(~seed), text = ""
+  rarity = pick_number(edit rng, [3, 20, 100])
+  for line in valid(seed, node_count).split_inclusive('\n') {
+    inside_comment = start_of_comment(line).map(start => start + 2) else line.size
+    var at = 0
+    for char in line.chars {
+      if (at >= inside_comment or char is ' ' | '\n') and rng.below(rarity) == 0 {
+        text.add(pick(edit rng, ["\r", "\r\r", "\r \t", "\r{" ".repeat(70)}"]))
+      }
+
+      ends_in_cr = char == '\n' and at >= inside_comment and rng.below(rarity) == 0
+      text.push_char(if ends_in_cr { '\r' } else { char })
+      at += char.utf8_size()
+    }
+  }
+
+  text
+}
+
+// Returns LINE:COLUMN for the first CR that's in a comment and has more than blanks after it.
+pub fn place_of_hiding_cr(text: Str) -> Text? {
+  for n, line in text.split('\n').list() {
+    start = start_of_comment(line) else continue
+    for at in start..line.size {
+      if line[at] == '\r' and line.bytes[at..].any(byte => byte is not ' ' | '\t' | '\r') {
+        return "{n + 1}:{line[..at].char_count() + 1}"
+      }
+    }
+  }
+
+  none
+}
+
+fn start_of_comment(line: Str) -> Size? {
+  var is_quoted = false, is_escaped = false
+  for at, byte in line.bytes {
+    if not is_quoted and line.bytes[at..].starts_with("//") { return at }
+    if byte == '"' and not is_escaped { is_quoted = not is_quoted }
+    is_escaped = byte == '\\' and not is_escaped
+  }
+
+  none
+}
+
 // Returns whole lines of blanks and comments, many of which look as if they had a node.
 pub fn filler(seed: u64, line_count: Size) -> Text {
   var rng = random.new(seed), text = ""
@@ -53,7 +100,9 @@ pub fn filler(seed: u64, line_count: Size) -> Text {
 
 const filler_lines: List<Text> = ["", "\r", "//", "///", "//a", "// /a", "//\r/a\rphandle = 1\r"]
 
-const slips: List<Text> = ["", " ", "\n", "/", "//", "\"", "\\", "=", "&", "0", "9", "x", "f", "é"]
+const slips: List<Text> = [
+  "", " ", "\n", "/", "//", "\"", "\\", "=", "&", "0", "9", "x", "f", "é", "\r",
+]
 
 const names: List<Text> = [
   "reg", "#size-cells", "cpu-phandle", "x-linux,phandle", "phantom", "phandles", "0x1", "a,._+-@#?",

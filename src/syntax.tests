@@ -17,6 +17,7 @@ const good_lines: List<Text> = [
   "",
   "// é \" \\",
   "///",
+  "\r// c\r\t \r",
   "/",
   "/ // c",
   "/a/b,._+-@#?\t\r",
@@ -25,6 +26,7 @@ const good_lines: List<Text> = [
   "a=1",
   "a = &1 &0x1 0xaF 09",
   `a = "" "\\" "\"//\n"1 "é"// "`,
+  "a =\r\"// \rb\"\r1",
 ]
 
 const bad_lines: List<Text> = [
@@ -61,6 +63,10 @@ const bad_lines: List<Text> = [
   `a = "`,
   `a = "\"`,
   `a = \"b"`,
+  "//\ra",
+  "// \r//",
+  "// \" \r\"",
+  "/a // c\r\r \té",
 ]
 
 test "each kind of line is accepted, wherever it lies" {
@@ -80,6 +86,12 @@ test "each kind of mistake is noticed, wherever it lies" {
 test "a line may be longer than a lane's stretch" {
   long = "a = \"{"1 ".repeat(3000)}"
   expect is_well_formed("{long}\"") and not is_well_formed(long)
+}
+
+test "text may be hidden far behind a CR" {
+  long = "//\r{" ".repeat(each(block_size, 6000))}"
+  expect_everywhere(long, true)
+  expect_everywhere("{long}a", false)
 }
 
 test "a listing has to be UTF-8" { expect not is_well_formed(concat(["// ", [u8(0xc3)]])) }

@@ -68,6 +68,7 @@ expect_mistake '/soc/device@1' "bad:$last_line:1: this node is already listed"
 expect_mistake "a = &$((nodes + 1))" "bad:$last_line:6: no node in this listing has the handle"
 expect_mistake 'a = 1;' "bad:$last_line:5: expected a number"
 expect_mistake '// \377' "bad:$last_line:4: expected UTF-8 text"
+expect_mistake '// x\r/a' "bad:$last_line:5: this comment has text after a CR"
 
 # A large overlay is read again as it's printed, so the tool stops if it has changed by then.
 cp overlay changing
