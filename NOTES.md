@@ -17,6 +17,7 @@
 11. Applying several overlays at once prints the same text as applying them one at a time, each to the last result. `--omit-disabled` acts after the last overlay, so it belongs on the last of those runs alone.
 12. With `--omit-disabled`, `apply` prints its usual result with only whole lines taken out.
 13. A node that isn't disabled, or below a disabled one, is never left out, and keeps all of its lines.
+14. A listing is never accepted if a comment hides text behind a CR.
 
 ## Other rules
 The owner has settled these:
@@ -33,7 +34,7 @@ The rest are the program's own choices:
 - The base and the overlay are held to the same format. The first mistake that's found is reported as `FILE:LINE:COLUMN`. The base is checked first, so one with no nodes is named whatever is wrong with the overlay.
 - A listing is malformed if it lists a node twice, gives two nodes one handle, or has a fixup that points at none of its own handles.
 - `linux,phandle` means the same as `phandle`. A node may give its handle more than once, but only with the same number.
-- Indentation means nothing, and a node's parent needn't be listed. Lines end in LF or CR LF, and any other CR counts as a blank. A byte-order mark is refused.
+- Indentation means nothing, and a node's parent needn't be listed. Outside strings and comments, a CR counts as a blank. A byte-order mark is refused.
 - A comment that follows a path or a number needs a blank before its `//`.
 - A decimal number with leading zeros is still decimal. When it's renumbered it loses them, while one in hex keeps its width and is written in lower case.
 - A base with nodes but no handles counts as having a highest handle of 0, so the overlay comes out unchanged.

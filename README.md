@@ -49,7 +49,7 @@ Only the renumbering is timed. Reading the listings, which includes filling in t
       reset-gpios = 7 2 0      // numbers, of which 7 is a handle in the base
       dma-coherent             // a property with no value
 
-A listing is UTF-8 text, with one node or property on each line. It needs at least one node, even if that's just `/`, so an empty file is malformed. Numbers have 32 bits, and are decimal or start with `0x`. Write `&` before each reference to a handle in the same listing, since a plain number is never changed.
+A listing is UTF-8 text, with one node or property on each line. It needs at least one node, even if that's just `/`, so an empty file is malformed. Lines end in LF or CR LF. A comment is malformed if it has a CR with anything but blanks after it, since it would hide any lines that end in CR alone. Numbers have 32 bits, and are decimal or start with `0x`. Write `&` before each reference to a handle in the same listing, since a plain number is never changed.
 
 ## Applying overlays
 
@@ -180,7 +180,7 @@ The compiler checks that the program writes to no file but its output, so the ba
 
 These are compared with a plain version, on generated and damaged listings:
 
-- Cutting a listing into pieces, checking its syntax, and noticing a node that's listed twice.
+- Cutting a listing into pieces, checking its syntax, which includes the CRs in its comments, and noticing a node that's listed twice.
 - Finding the place of every handle and fixup and of nothing else, and telling when a node repeats its own handle. That includes what the proofs above take for granted.
 - Keeping each piece with its own part of the text.
 

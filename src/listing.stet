@@ -12,6 +12,7 @@ import ./tree { Role, Tree }
 
 pub const blanks = ascii_set(" \t\r")
 const word_ends = ascii_set(" \t\r\n")
+const comment_stops = ascii_set("\r\n")
 const string_stops = ascii_set("\"\\\n")
 const fixup_search_stops = ascii_set("&\"/")
 pub const name_chars = ascii_set_where(c => c.is_letter() or c.is_digit() or ",._+-@#?".has(c))
@@ -98,9 +99,24 @@ fn Reader.read_line(edit self) {
 // Skips blanks and a comment, and returns whether anything else is left on the line.
 fn Reader.has_more_on_line(edit self) -> Bool {
   @input.skip_while(blanks)
-  if @input.eat("//") { _ = @input.eat_until('\n') }
-  @input.peek_byte() is some(byte) and byte != '\n'
+  if @input.eat("//") { @skip_comment() }
+  not @is_at_line_end()
 }
+
+// Only blanks may follow a CR, or a comment would swallow any later lines that end in CR alone.
+fn Reader.skip_comment(edit self) {
+  _ = @input.eat_until_one_of(comment_stops)
+  stop = @input.offset()
+  @input.skip_while(blanks)
+  if not @is_at_line_end() {
+    fail @input.error_at(
+      stop,
+      "this comment has text after a CR, but lines must end in LF or CR LF",
+    )
+  }
+}
+
+fn Reader.is_at_line_end(self) -> Bool { @input.peek_byte() is none | some('\n') }
 
 fn Reader.read_node(edit self) {
   span = @read_path()

@@ -98,7 +98,7 @@ pub fn filler(seed: u64, line_count: Size) -> Text {
   text
 }
 
-const filler_lines: List<Text> = ["", "\r", "//", "///", "//a", "// /a", "//\r/a\rphandle = 1\r"]
+const filler_lines: List<Text> = ["", "\r", "//", "///", "//a", "// /a", "\r//"]
 
 const slips: List<Text> = [
   "", " ", "\n", "/", "//", "\"", "\\", "=", "&", "0", "9", "x", "f", "é", "\r",

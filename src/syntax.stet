@@ -148,8 +148,9 @@ fn classes_from(first: u8) -> [u8; 64] {
   classes
 }
 
-// For each of a class's 4 bits, the bytes that have it set.
-type Planes = [Row; 4]
+// For each of a class's 4 bits, the bytes that have it set. The last plane has the CRs, which are
+// among the blanks, since no class is left for them.
+type Planes = [Row; 5]
 
 // So many steps are classified at a time, which keeps their planes in the fastest cache.
 const batch_size = 32
@@ -169,7 +170,7 @@ pub fn check(text: Padded, edit marks: Marks) -> Bool {
     run_up = max(run_up, (start - line_end).ceil_div(block_size))
   }
 
-  var planes = [[empty_row; 4]; batch_size + 1], carries = Carries {}, is_ascii = true
+  var planes = [[empty_row; 5]; batch_size + 1], carries = Carries {}, is_ascii = true
   var first = -run_up
   while first < steps {
     end = min(first + min(batch_size, steps), if first < 0 { 0 } else { steps })
@@ -207,6 +208,7 @@ simd fn classify(bytes: [u8], steps: Size, first: Int, edit planes: [Planes]) ->
       step[1][lane] = masks.bitmask_x64(k => classes[k] & 2 != 0)
       step[2][lane] = masks.bitmask_x64(k => classes[k] & 4 != 0)
       step[3][lane] = masks.bitmask_x64(k => classes[k] & 8 != 0)
+      step[4][lane] = masks.bitmask_x64(k => block[k] == '\r')
     }
   }
 
@@ -226,6 +228,7 @@ type Carries {
   in_escape: Row = empty_row,
   in_string: Row = empty_row,
   in_comment: Row = empty_row,
+  in_cr_gap: Row = empty_row,
   in_indent: Row = empty_row,
   in_path: Row = empty_row,
   in_path_gap: Row = empty_row,
@@ -327,6 +330,9 @@ simd fn apply_rules(planes: [Planes], edit saved: Carries, edit findings: [Findi
       blanks = in_class(here, lane, blank)
       ignored = (blanks & code) | comments
       name_chars = here[3][lane] & code
+
+      // After a CR, a comment has nothing but blanks.
+      wrong |= skip(comments & here[4][lane], blanks, edit last.in_cr_gap[lane]) & ~newlines
 
       // A line starts with a path or a name, or is empty.
       firsts = skip(after(newlines, last.newlines[lane]), ignored, edit last.in_indent[lane])

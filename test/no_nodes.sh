@@ -27,7 +27,7 @@ expect_refusal /dev/null valid /dev/null
 
 for count in 0 1 300000; do  # The largest is 9 MB, and so is read in place.
   awk -v count=$count 'BEGIN {
-    for (n = 0; n < count; n++) printf " \t\r\n  // /soc/gpio@%x\r/leds\n", n
+    for (n = 0; n < count; n++) printf " \t\r\n  // /soc/gpio@%x /leds\r\n", n
   }' > filler
   cp filler more_filler
 
