@@ -37,17 +37,28 @@ listing $nodes $base_highest > expected
 expect_exit 0 "$PROGRAM" renumber base overlay
 cmp expected out
 
-# A listing may come through a pipe, or be the file that the output goes to.
+# A listing may come through a pipe.
 cat overlay | "$PROGRAM" renumber base /dev/stdin | cmp expected -
-cp overlay in_place
-"$PROGRAM" renumber base in_place 1<> in_place
-cmp expected in_place
 
-# A shorter text would leave the end of the old one in the file, with its old fixups.
+# The output isn't written over the base.
+cp base in_place
+expect_exit 3 sh -c '"$PROGRAM" renumber in_place overlay 1<> in_place'
+expect_text err 'in_place is unchanged'
+cmp base in_place
+
+# Nor over the overlay, where a write that fails would leave some handles moved, and the rest not.
+printf '/\n  phandle = 5000\n' > small_base
+awk 'BEGIN { for (n = 1000; n < 3000; n++) printf "/n%d\n  phandle = %d\n", n, n }' > numbered
+cp numbered in_place
+expect_exit 3 sh -c 'ulimit -f 20; "$PROGRAM" renumber small_base in_place 1<> in_place'
+cmp numbered in_place
+expect_text err 'in_place is unchanged'
+
+# That also goes for a file that's both listings, and whose new text is shorter.
 printf '/a\nphandle = 00000001\nx = &1\n' > padded
 cp padded in_place
 expect_exit 3 sh -c '"$PROGRAM" renumber in_place in_place 1<> in_place'
-expect_text err 'shorter'
+expect_text err 'in_place is unchanged'
 cmp padded in_place
 
 # After >, the shell has emptied the file before the tool can read it.
