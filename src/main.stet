@@ -15,6 +15,22 @@ import ./tree { max_handle }
 // No file is ever written, so the base's handles can't change.
 claim never uses files except [files.read]
 
+// Nor is anything printed until each file that was read has been found not to be the output.
+claim before io.with_stdout(_) {
+  every io.read(path) returned _ {
+    any size_if_output(asked) returned size { asked == path and size is none }
+  }
+}
+
+claim before io.with_stdout(_) {
+  every io.open(path) returned _ {
+    any size_if_output(asked) returned size { asked == path and size is none }
+  }
+}
+
+// Apart from the help, there's no other way to print.
+claim never uses Stdout except [io.with_stdout, cli.read, cli.report]
+
 // Moves a hardware description overlay's handles above those of its base tree, or merges them.
 type Command =
   // print OVERLAY with its handles moved above BASE's

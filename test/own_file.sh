@@ -1,6 +1,6 @@
 #!/bin/sh
 # Sends $PROGRAM's output to one of its own listings, in every combination of the ways below. The
-# file has to end up with just the right text, or else the tool has to fail and write nothing.
+# tool has to fail and write nothing, though it prints to any other file that's opened in that way.
 set -eu
 
 # Prints $nodes nodes, whose handles start just above $2 and are written in the format $1.
@@ -18,6 +18,7 @@ expect() {
   for name in "$2" hard_link soft_link; do
     cp old_base base
     cp old_overlay overlay
+    : > other
     ln -f "$2" hard_link
     ln -sf "$2" soft_link
     code=0
@@ -40,17 +41,35 @@ for nodes in 1 30000; do  # The larger is over 1 MiB.
         0x*) listing $format $shift ;;
         *) listing %d $shift ;;
       esac > renumbered
-      cat old_base renumbered > merged
 
-      expect '>' base 2 nothing
-      expect '>' overlay 2 nothing
-      expect '>>' base 0 merged
-      if [ "$(wc -c < renumbered)" -lt "$(wc -c < old_overlay)" ]; then
-        expect '1<>' overlay 3 old_overlay
-      else
-        expect '1<>' overlay 0 renumbered
-      fi
+      for file in base overlay; do
+        expect '>' $file 2 nothing
+        expect '>>' $file 3 old_$file
+        expect '1<>' $file 3 old_$file
+      done
+
+      expect '>>' other 0 renumbered
+      expect '1<>' other 0 renumbered
     done
+  done
+done
+
+# A listing that's read through a descriptor is still that file.
+for operands in '/dev/stdin overlay < base 1<> base' 'base /dev/stdin < overlay >> overlay'; do
+  code=0
+  sh -c "\"\$PROGRAM\" renumber $operands" 2> err || code=$?
+  test $code = 3
+  cmp old_base base
+  cmp old_overlay overlay
+done
+
+# A rejection or a mistake comes first, even if it's the overlay's and the output goes to the base.
+for file in base overlay; do
+  for way in '>>' '1<>'; do
+    printf '/a\nphandle = 0xfffffffe\n' > old_overlay
+    expect $way $file 1 old_$file
+    printf '/a\nphandle = 0\n' > old_overlay
+    expect $way $file 2 old_$file
   done
 done
 
