@@ -18,6 +18,7 @@
 12. With `--omit-disabled`, `apply` prints its usual result with only whole lines taken out.
 13. A node that isn't disabled, or below a disabled one, is never left out, and keeps all of its lines.
 14. A listing is never accepted if a comment hides text behind a CR.
+15. `renumber` and `apply` never send their output to a listing's file.
 
 ## Other rules
 The owner has settled these:
@@ -39,7 +40,7 @@ The rest are the program's own choices:
 - A decimal number with leading zeros is still decimal. When it's renumbered it loses them, while one in hex keeps its width and is written in lower case.
 - A base with nodes but no handles counts as having a highest handle of 0, so the overlay comes out unchanged.
 - For `renumber`, an overlay file of over 1 MiB is read once to check it, and again as it's printed. If its size, its time or any text that's still to be printed changes in between, or during the printing, `renumber` stops with exit code 2. Its output may then be incomplete, but what it has printed is right.
-- `renumber`'s output may go to the overlay's own file by `1<>`, and that's then read whole first. If the new text is shorter than the old, it would leave the old one's end behind, so nothing is written and the exit code is 3.
+- `renumber` asks last whether the output is going to a listing's file, and names the base if it's both. So a mistake in either listing, or a rejection, comes before exit code 3, and that comes before exit code 4.
 - A listing that's empty, and is the file that the output goes to, gives exit code 2 and a message of its own. That's what `> FILE` leaves, and the listing is lost by then. An empty base that's added to by `>>` gets that message too.
 - In `apply`, a number whose value doesn't change keeps its spelling. So `&007` stays as it is if its node's handle in the tree is 7.
 - A path counts as named even if a later line of the overlay replaces the one that names it. Its node has to exist, and gets a handle.

@@ -15,7 +15,7 @@ All three commands run both routines, and refuse the table-driven one if they di
     tmp/main bench
     tmp/main bench --nodes 2000 --nodes 50000 --seed 7
 
-`renumber` prints the overlay with the base's highest handle added to each handle and local fixup. The rest of the text, comments included, stays as it was. Don't send the output to either listing with `>`, since the shell empties that file before the tool can read it.
+`renumber` prints the overlay with the base's highest handle added to each handle and local fixup. The rest of the text, comments included, stays as it was. It refuses to print to either listing's file, however that's opened or linked. That can't save a listing from `>`, since the shell empties the file before the tool starts.
 
 It reads the listings in pieces, on all cores, and runs the routines on each piece's handles and fixups, without its plain numbers. On 4 cores with AVX-512, two listings of 2 million nodes and 290 MB each take about 0.15 s and 50 MB, or 0.2 s if the output goes to a file. A listing that comes through a pipe is held in memory. A malformed one is too, and takes a second or two at that size, since a slower reader finds the mistake.
 
@@ -35,7 +35,7 @@ Only the renumbering is timed. Reading the listings, which includes filling in t
 | 0 | Success. |
 | 1 | An overlay is rejected, since a handle would exceed 0xfffffffe. Nothing is printed. |
 | 2 | The command line is wrong, or a listing is unreadable, malformed or was emptied by `>`. Or a path names no node, or `--omit-disabled` leaves no nodes. Or an overlay of over 1 MiB changed before `renumber` had printed all of it. |
-| 3 | The output couldn't be written. Or `renumber`'s is going to the overlay's own file and is too short to replace it, or `apply`'s is going to any of its listings. |
+| 3 | The output couldn't be written. Or it's going to one of the listings' files, so nothing is printed. |
 | 4 | The routines disagree. `renumber` and `apply` go by the plain walk, and `bench` stops. |
 | 141 | The output's reader went away, as after `\| head`. |
 
@@ -143,7 +143,7 @@ On 4 cores, the option adds 10% to 30% to the time for a base of 2 million nodes
 - The routines are found to agree exactly when they gave the same answer for every piece. Whatever a faulty one answers for a piece, the walk's numbers are used.
 - The whole overlay is rejected exactly when a handle would go past 0xfffffffe. Otherwise every handle and fixup, in every piece, goes up by the same amount.
 - Every renumbered handle is above all of the base's, is at most 0xfffffffe, and belongs to one node. Every local fixup points at the same node as before, whichever piece that's in.
-- Once both listings have been read, `renumber` starts printing the overlay exactly when it fits, though it may refuse to print over the overlay's own file. It only succeeds if it finishes. What it prints from is the overlay that it read, moved above the base that it read.
+- Once both listings have been read, `renumber` starts printing the overlay exactly when it fits, unless it finds that the output is going to a listing's file. It only succeeds if it finishes. What it prints from is the overlay that it read, moved above the base that it read.
 
 **Writing `renumber`'s output**
 - A piece's new text is its old text with the new number at each place, and no other byte changed.
@@ -169,7 +169,8 @@ It's only tested that the other disabled nodes, and those below them, really are
 
 **Files**
 
-The compiler checks that the program writes to no file but its output, so the base isn't changed unless you send the output there.
+- The compiler checks that the program writes to no file but its output and its messages. Those go to standard error, even if you've sent that to a listing.
+- `renumber` and `apply` print nothing until they've asked, of each file that they've read, whether the output is going to it, and the answer was no. It's only tested that the answer is right.
 
 ### Checked on every run
 
@@ -186,4 +187,4 @@ These are compared with a plain version, on generated and damaged listings:
 
 `apply`'s whole output is compared with a slow model's, on generated stacks of overlays. That covers where each line goes, how numbers are spelled, and the order in which named nodes get their handles. Tests on those stacks also check that every printed reference points at the node that it meant, and that applying them at once prints the same as applying them one at a time. The output with `--omit-disabled` is compared with the model's too, and is checked to be the usual result less some whole lines, and to be valid as a base.
 
-Opening the files, noticing that the output is going to one of them, printing the pieces in order, the messages, the exit codes and the benchmark are only tested too. Apart from the two routines, no code is proved never to crash or hang.
+Opening the files, printing the pieces in order, the messages, the exit codes and the benchmark are only tested too. Apart from the two routines, no code is proved never to crash or hang.

@@ -93,9 +93,6 @@ fn read_large_listing(path: Path, seed: u64) -> Survey? {
   stat = try io.stat(path)
   if stat.kind is not :file or stat.size <= small_file_size { return none }
 
-  // Printing would change it before its second reading.
-  if size_if_output(path) is not none { return none }
-
   found = try survey.read(:file(io.open(path), stat), seed)
   if found.may_repeat_a_node { none } else { found }
 }
@@ -132,28 +129,15 @@ fn check_not_emptied(file: cli.File) {
 }
 
 fn check_not_output(file: cli.File) {
+  claim if fails {
+    any size_if_output(_) returned size { size is not none }
+  }
+
   if size_if_output(file.path()) is not none {
     fail Failure {
       problem: :lost_output,
       message: "{file.text()} is unchanged, since it's one of the listings. Send the output to "
         + "another file",
-    }
-  }
-}
-
-// Printing over the overlay's own file doesn't cut it short, so the new text has to cover the old.
-fn check_covers_old_text(file: cli.File, moved: Survey) {
-  claim if fails {
-    any size_if_output(_) returned size { size is not none }
-  }
-
-  old_size = size_if_output(file.path()) else return
-  new_size = moved.printed_size() catch e { fail unreadable(e) }
-  if new_size < old_size {
-    fail Failure {
-      problem: :lost_output,
-      message: "{file.text()} is unchanged, since its new text is shorter, and would leave the end "
-        + "of the old. Send the output to another file",
     }
   }
 }
@@ -194,9 +178,9 @@ fn renumber(
   claim if succeeds { Survey.print returned _ }
 
   // Once both listings have been read, it only prints nothing if there's no room for the overlay,
-  // or that would spoil the overlay's own file.
+  // or the output is going to one of them.
   claim read_listing failed _
-    or check_covers_old_text failed _
+    or check_not_output failed _
     or Survey.print called
     or any read_listing(first) returned base {
       any read_listing(second) returned overlay {
@@ -212,7 +196,8 @@ fn renumber(
 
   outcome = overlay.renumber(base_highest, fast)
   if outcome.overlay is some(moved) {
-    check_covers_old_text(overlay_file, moved)
+    check_not_output(base_file)
+    check_not_output(overlay_file)
     moved.print(text => print(text)) catch io.Error(e) { fail unreadable(e) }
     if not outcome.routines_agree { fail disagreement("the output is the plain walk's") }
   } else {

@@ -200,13 +200,6 @@ pub fn Survey.print<E: Copy>(self, print: concurrent fn([u8]) fails E) {
   _ = cores.fold(numbers, :in_order, 0, n => @text_of(n), (edit _, take text) => print(text))
 }
 
-// How many bytes `print` would pass on. This takes as much work as printing them.
-pub fn Survey.printed_size(self) -> Int {
-  var size = 0
-  for n in 0..@pieces.size { size += @text_of(n).size }
-  size
-}
-
 fn Survey.text_of(self, n: Size) -> List<u8> {
   // It's the piece's text, which has passed its checksum, with the piece's own numbers in it.
   claim if succeeds {
