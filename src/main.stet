@@ -112,6 +112,9 @@ fn read_whole_listing(file: cli.File, seed: u64) -> Survey {
 
 // Returns none unless this is a regular file, and the output is going to it.
 fn size_if_output(path: Path) -> Int? {
+  // A question that the system couldn't answer is never taken for a no.
+  claim if succeeds { io.is_same_file never failed and io.stat never failed }
+
   is_output = io.is_same_file(path, "/dev/stdout") catch _ { false }
   if not is_output { return none }
   stat = try (io.stat(path) catch _ { none })
