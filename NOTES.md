@@ -41,6 +41,7 @@ The rest are the program's own choices:
 - A base with nodes but no handles counts as having a highest handle of 0, so the overlay comes out unchanged.
 - For `renumber`, an overlay file of over 1 MiB is read once to check it, and again as it's printed. If its size, its time or any text that's still to be printed changes in between, or during the printing, `renumber` stops with exit code 2. Its output may then be incomplete, but what it has printed is right.
 - `renumber` asks last whether the output is going to a listing's file, and names the base if it's both. So a mistake in either listing, or a rejection, comes before exit code 3, and that comes before exit code 4.
+- If the output can't be looked up, as when its path is over 4,096 bytes, it may be a listing's file. So both commands refuse it, with exit code 3, to keep rule 15.
 - A listing that's empty, and is the file that the output goes to, gives exit code 2 and a message of its own. That's what `> FILE` leaves, and the listing is lost by then. An empty base that's added to by `>>` gets that message too.
 - In `apply`, a number whose value doesn't change keeps its spelling. So `&007` stays as it is if its node's handle in the tree is 7.
 - A path counts as named even if a later line of the overlay replaces the one that names it. Its node has to exist, and gets a handle.

@@ -35,7 +35,7 @@ Only the renumbering is timed. Reading the listings, which includes filling in t
 | 0 | Success. |
 | 1 | An overlay is rejected, since a handle would exceed 0xfffffffe. Nothing is printed. |
 | 2 | The command line is wrong, or a listing is unreadable, malformed or was emptied by `>`. Or a path names no node, or `--omit-disabled` leaves no nodes. Or an overlay of over 1 MiB changed before `renumber` had printed all of it. |
-| 3 | The output couldn't be written. Or it's going to one of the listings' files, so nothing is printed. |
+| 3 | The output couldn't be written. Or it's going to one of the listings' files, or the tool can't tell whether it is, so nothing is printed. |
 | 4 | The routines disagree. `renumber` and `apply` go by the plain walk, and `bench` stops. |
 | 141 | The output's reader went away, as after `\| head`. |
 
@@ -143,7 +143,7 @@ On 4 cores, the option adds 10% to 30% to the time for a base of 2 million nodes
 - The routines are found to agree exactly when they gave the same answer for every piece. Whatever a faulty one answers for a piece, the walk's numbers are used.
 - The whole overlay is rejected exactly when a handle would go past 0xfffffffe. Otherwise every handle and fixup, in every piece, goes up by the same amount.
 - Every renumbered handle is above all of the base's, is at most 0xfffffffe, and belongs to one node. Every local fixup points at the same node as before, whichever piece that's in.
-- Once both listings have been read, `renumber` starts printing the overlay exactly when it fits, unless it finds that the output is going to a listing's file. It only succeeds if it finishes. What it prints from is the overlay that it read, moved above the base that it read.
+- Once both listings have been read, `renumber` starts printing the overlay exactly when it fits, unless it finds that the output may be going to a listing's file. It only succeeds if it finishes. What it prints from is the overlay that it read, moved above the base that it read.
 
 **Writing `renumber`'s output**
 - A piece's new text is its old text with the new number at each place, and no other byte changed.
@@ -170,7 +170,7 @@ It's only tested that the other disabled nodes, and those below them, really are
 **Files**
 
 - The compiler checks that the program writes to no file but its output and its messages. Those go to standard error, even if you've sent that to a listing.
-- `renumber` and `apply` print nothing until they've asked, of each file that they've read, whether the output is going to it, and the answer was no. It's only tested that the answer is right.
+- `renumber` and `apply` print nothing until they've asked, of each file that they've read, whether the output is going to it, and the answer was no. A failure to find out never counts as a no. It's only tested that the answer is right, and that needs the system to have a /dev/stdout.
 
 ### Checked on every run
 

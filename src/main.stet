@@ -115,14 +115,14 @@ fn size_if_output(path: Path) -> Int? {
   // A question that the system couldn't answer is never taken for a no.
   claim if succeeds { io.is_same_file never failed and io.stat never failed }
 
-  is_output = io.is_same_file(path, "/dev/stdout") catch _ { false }
-  if not is_output { return none }
-  stat = try (io.stat(path) catch _ { none })
-  if stat.kind is :file { stat.size } else { none }
+  stat = try io.stat(path)
+  if stat.kind is :file and io.is_same_file(path, "/dev/stdout") { stat.size } else { none }
 }
 
 fn check_not_emptied(file: cli.File) {
-  if size_if_output(file.path()) == 0 {
+  // An empty listing is refused anyway, so this only chooses the message.
+  size = size_if_output(file.path()) catch _ { return }
+  if size == 0 {
     fail Failure {
       problem: :bad_input,
       message: "{file.text()} is empty, and the output is going to it. "
@@ -133,10 +133,17 @@ fn check_not_emptied(file: cli.File) {
 
 fn check_not_output(file: cli.File) {
   claim if fails {
-    any size_if_output(_) returned size { size is not none }
+    size_if_output failed _ or any size_if_output(_) returned size { size is not none }
   }
 
-  if size_if_output(file.path()) is not none {
+  size = size_if_output(file.path()) catch e {
+    fail Failure {
+      problem: :lost_output,
+      message: "nothing is printed, since the output may be going to {file.text()}: {e}",
+    }
+  }
+
+  if size is not none {
     fail Failure {
       problem: :lost_output,
       message: "{file.text()} is unchanged, since it's one of the listings. Send the output to "
@@ -181,7 +188,7 @@ fn renumber(
   claim if succeeds { Survey.print returned _ }
 
   // Once both listings have been read, it only prints nothing if there's no room for the overlay,
-  // or the output is going to one of them.
+  // or the output may be going to one of them.
   claim read_listing failed _
     or check_not_output failed _
     or Survey.print called
