@@ -474,6 +474,50 @@ test "apply leaves a disabled node out only with --omit-disabled" with scenarios
   })
 }
 
+const off = "  status = \"disabled\"\n"
+
+fn with_warnings(stdout: Str, warnings: [Text]) -> CommandResult {
+  CommandResult { stdout, stderr: warnings.map(text => "phandles: {text}\n").join("") }
+}
+
+test "--omit-disabled warns of a plain number that's the handle of a node it left out"
+    with scenarios {
+  with_tool(() => {
+    (intc, uart) = ("/intc\n  phandle = 1\n", "/uart\n  reset-gpios = 7 2 0\n")
+    expect apply_texts("{intc}/gpio\n  phandle = 7\n", ["{uart}/gpio\n{off}"], omit)
+      == with_warnings("{intc}{uart}", ["left out /gpio, but a printed node has the number 7"])
+
+    led = "/led\n  gpios = 0x0C 1\n"
+    expect apply_texts("{led}/i2c\n{off}  phandle = 10\n", ["/i2c/expander\n  phandle = 2\n"], omit)
+      == with_warnings(led, ["left out /i2c/expander, but a printed node has the number 12"])
+  })
+}
+
+test "--omit-disabled warns of a string that's the path of a node it left out" with scenarios {
+  with_tool(() => {
+    aliases = "/aliases\n  serial0 = \"/uart\"\n"
+    expect apply_texts("{aliases}/uart\n  status = \"okay\"\n", ["/uart\n{off}"], omit)
+      == with_warnings(aliases, ["left out /uart, but a printed node has its path"])
+
+    chosen = "/chosen\n  stdout-path = \"/uart2:115200n8\"  // not \"/uart\"\n"
+    expect apply_texts("/uart\n{off}/uart2\n{off}", [chosen], omit)
+      == with_warnings(chosen, ["left out /uart2, but a printed node has its path"])
+  })
+}
+
+test "each warning comes once, in the tree's order, with the number's first" with scenarios {
+  with_tool(() => {
+    user = "/user\n  x = \"/a\" 1 \"/b\" 2 0x1\n  y = \"/a:\" 02\n"
+    expect apply_texts("/b\n{off}  phandle = 2\n/a\n{off}  phandle = 1\n", [user], omit)
+      == with_warnings(user, [
+        "left out /b, but a printed node has the number 2",
+        "left out /b, but a printed node has its path",
+        "left out /a, but a printed node has the number 1",
+        "left out /a, but a printed node has its path",
+      ])
+  })
+}
+
 const all_off = "/\n  status = \"disabled\"\n"
 const none_left = "no nodes are left without the disabled ones"
 
