@@ -1,6 +1,7 @@
 // These tests run the real main on a simulated machine.
 import server/scenarios { CommandResult, read_file, run_command, start_command, write_file }
 import ./odd_listings
+import ./small_boards
 
 const sample_base: [u8] = embed "../samples/base.tree"
 const sample_overlay: [u8] = embed "../samples/overlay.tree"
@@ -515,6 +516,23 @@ test "each warning comes once, in the tree's order, with the number's first" wit
         "left out /a, but a printed node has the number 1",
         "left out /a, but a printed node has its path",
       ])
+  })
+}
+
+test "--omit-disabled gives just the warnings that a slow model does" (seed: u64) with scenarios {
+  stack = small_boards.with_statuses(seed, small_boards.stack(seed))
+  texts = stack.map(lines => small_boards.text_of(lines))
+  with_tool(() => {
+    var tree = stack[0]
+    for n in 1..stack.size {
+      tree = small_boards.merged(tree, stack[n]) else return
+      expect apply_texts(texts[0], texts[1..n + 1])
+        == CommandResult { stdout: small_boards.text_of(tree) }
+
+      printed = small_boards.without_disabled(tree) else continue
+      expect apply_texts(texts[0], texts[1..n + 1], omit)
+        == with_warnings(small_boards.text_of(printed), small_boards.warnings(tree, printed))
+    }
   })
 }
 

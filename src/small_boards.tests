@@ -8,6 +8,8 @@ type Part =
   | words(Text)
   | handle(number: Int, spelling: Text)  // or a fixup, without its &
   | path(Text)
+  | number(number: Int, spelling: Text)  // a plain one
+  | string(Text)                         // without its quotes
 
 pub data Line { kind: Kind, parts: List<Part> }
 
@@ -15,8 +17,10 @@ pub fn text_of(lines: [Line]) -> Text {
   var text = ""
   for line in lines {
     for part in line.parts {
-      :words(words) | :handle(_, words) | :path(words) = part
-      text.add(words)
+      match part {
+        :words(words) | :handle(_, words) | :path(words) | :number(_, words) => text.add(words)
+        :string(contents) => text.add("\"{contents}\"")
+      }
     }
   }
 
@@ -88,16 +92,23 @@ const disabled = Part.words(`"disabled"`)
 // Its value is the part `disabled` just if that's all of it.
 fn status_line(edit rng: random.Rng) -> Line {
   name = Part.words(pick(edit rng, ["status = ", "status=", "status\t=\r"]))
-  other = Part.words(pick(edit rng, [`"okay"`, `"Disabled"`, `"disabled" 1`, `1 // "disabled"`]))
-  line(edit rng, :property("status"), [name, if rng.below(2) == 0 { disabled } else { other }])
+  value: List<Part> = match rng.below(8) {
+    0 => [:string("okay")]
+    1 => [:string("Disabled")]
+    2 => [:words(`"disabled" `), :number(1, "1")]
+    3 => [:number(1, "1"), :words(` // "disabled"`)]
+    else => [disabled]
+  }
+
+  line(edit rng, :property("status"), [name] + value)
 }
 
 fn body_line(edit rng: random.Rng, owned: [(Text, Int)], nameable: [Text]) -> Line {
   if rng.below(4) == 0 {
-    return line(edit rng, :other, [:words(pick(edit rng, ["", "// x"]))])
+    return line(edit rng, :other, [:words(pick(edit rng, ["", "// x", `// x = 2 "/ab"`]))])
   }
 
-  name = pick(edit rng, ["x", "xy", "y", "cpu-phandle"])
+  name = pick(edit rng, ["x", "xy", "y", "cpu-phandle", "3"])
   var parts: List<Part> = [:words(name)], targets = List<Text>()
   for n in 0..rng.below(4) {
     parts.push(:words(if n == 0 { "=" } else { " " }))
@@ -108,7 +119,7 @@ fn body_line(edit rng: random.Rng, owned: [(Text, Int)], nameable: [Text]) -> Li
       parts.extend([:words("&"), :path(path)])
       targets.push(path)
     } else {
-      parts.push(:words(pick(edit rng, ["1", "02", "0xffffffff", `"é&1"`, `"&/a"`])))
+      parts.push(plain_value(edit rng))
     }
   }
 
@@ -116,19 +127,39 @@ fn body_line(edit rng: random.Rng, owned: [(Text, Int)], nameable: [Text]) -> Li
   line(edit rng, :property(name), parts)
 }
 
+const plain_numbers: List<Int> = [1, 2, 3, 4, 5, 6, 10, 11, 12, 0xffff_fffe, 0xffff_ffff]
+const other_strings: List<Text> = ["é&1", "&/a", "", "4", "a", "x:/a", `\"/a`]
+const after_paths: List<Text> = ["", "", ":", ":9600:8", `:\" 1 \\`, "/", "b", " ", "//:"]
+
+// Many of these are a node's handle or its path, or nearly so.
+fn plain_value(edit rng: random.Rng) -> Part {
+  match rng.below(5) {
+    0 => :string(pick(edit rng, other_strings))
+    1 | 2 => :string(pick(edit rng, all_paths) + pick(edit rng, after_paths))
+    else => {
+      number = plain_numbers[rng.below(plain_numbers.size)]
+      :number(number, spelling_of(edit rng, number))
+    }
+  }
+}
+
 fn line(edit rng: random.Rng, kind: Kind, parts: [Part]) -> Line {
   indent = Part.words(pick(edit rng, ["", "  ", "\t"]))
-  ending = Part.words(pick(edit rng, ["\n", "\r\n", " // &1\n"]))
+  ending = Part.words(pick(edit rng, ["\n", "\r\n", " // &1\n", " // 1 \"/a\"\n"]))
   Line { kind, parts: [indent] + parts + [ending] }
 }
 
 fn spelled(edit rng: random.Rng, number: Int) -> Part {
+  :handle(number, spelling_of(edit rng, number))
+}
+
+fn spelling_of(edit rng: random.Rng, number: Int) -> Text {
   spellings: List<Text> = [
     "{number}",
     "0{number}",
     "0x{number.hex(1 + rng.below(12)).upper_ascii()}",
   ]
-  :handle(number, pick(edit rng, spellings))
+  pick(edit rng, spellings)
 }
 
 fn pick(edit rng: random.Rng, choices: [Text]) -> Text { choices[rng.below(choices.size)] }
@@ -193,6 +224,26 @@ pub fn without_disabled(tree: [Line]) -> List<Line>? {
   }
 
   rest
+}
+
+// What's said of the nodes that are in `tree`, but not in `printed`.
+pub fn warnings(tree: [Line], printed: [Line]) -> List<Text> {
+  parts = printed.flat_map(line => line.parts)
+  var found = List<Text>()
+  for line in tree {
+    :node(path) = line.kind else continue
+    if not places_of(printed, path).is_empty() { continue }
+    if handle_of(tree, path) is some(handle)
+        and parts.any(part => part is :number(number, _) and number == handle) {
+      found.push("left out {path}, but a printed node has the number {handle}")
+    }
+
+    if parts.any(part => part is :string(text) and (text == path or text.starts_with("{path}:"))) {
+      found.push("left out {path}, but a printed node has its path")
+    }
+  }
+
+  found
 }
 
 // Whether the node is disabled, or below one that is.
