@@ -15,6 +15,7 @@ const word_ends = ascii_set(" \t\r\n")
 const comment_stops = ascii_set("\r\n")
 const string_stops = ascii_set("\"\\\n")
 const fixup_search_stops = ascii_set("&\"/")
+const value_search_stops = ascii_set("=/")
 pub const name_chars = ascii_set_where(c => c.is_letter() or c.is_digit() or ",._+-@#?".has(c))
 
 // Where a cell's number is in the text, without its `&`.
@@ -74,6 +75,32 @@ pub fn fixups(lines: Str) -> List<u32> {
   }
 
   take reader.cells
+}
+
+// A string is as it's written between its quotes, with any backslashes.
+pub type PlainValue = number(u32) | string(Str)
+
+// The values that have no `&`, in some whole lines of a listing that `read` has accepted. A node's
+// own handle is among them.
+pub fn plain_values(lines: Str) -> List<PlainValue> {
+  var reader = Reader { input: scan.new(lines), may_name_nodes: false }, values = List<PlainValue>()
+  {
+    while reader.skip_to_values() {
+      while reader.has_more_on_line() {
+        start = reader.input.offset()
+        if reader.input.eat("\"") {
+          reader.skip_string()
+          values.push(:string(lines[start + 1..reader.input.offset() - 1]))
+        } else if parse_cell(reader.input.eat_until_one_of(word_ends)) is some(number) {
+          values.push(:number(number))  // The only other kind of word is a fixup.
+        }
+      }
+    }
+  } catch _ {
+    panic("these lines should have been accepted")
+  }
+
+  values
 }
 
 type Reader {
@@ -187,6 +214,17 @@ fn Reader.read_toward_fixup(edit self) {
   } else {
     _ = @input.eat_until('\n')  // This is a comment, or a node's line.
   }
+}
+
+// Skips past the next property's `=`, and returns false if there's none.
+fn Reader.skip_to_values(edit self) -> Bool {
+  while not @input.is_at_end() {
+    _ = @input.eat_until_one_of(value_search_stops)
+    if @input.eat("=") { return true }
+    _ = @input.eat_until('\n')  // This is a comment, or a node's line.
+  }
+
+  false
 }
 
 // A node may give its handle again, as older trees do under both names. The repeat is kept as a

@@ -135,3 +135,23 @@ test "the search for fixups finds each number that the reader read after an &" (
 
   expect fixups(text) == expected
 }
+
+test plain_values {
+  "/a@1\n  2=3 &4 0x0B\r\n  5\n  y =\r007 // 6\n" => [:number(3), :number(11), :number(7)]
+  "/a // x = 1\n  // x = \"/b\"\n  y// = 2\n"     => []
+  `x = "/a:1""\"2"3 "// =\\"&4 ""// "/b"`         => [:string("/a:1"), :string(`\"2`), :number(3), :string(`// =\\`), :string("")]
+}
+
+test "the search for plain values finds each number that the reader read without an &" (
+  seed: u64,
+  size: u8,
+) {
+  text = odd_listings.valid(seed, 1 + size % 16)
+  found = read(text)
+  var expected = List<PlainValue>()
+  for at, span in found.spans {
+    if text[span.start - 1] != '&' { expected.push(:number(found.tree.cells[at])) }
+  }
+
+  expect plain_values(text).filter(value => value is :number(_)) == expected
+}
