@@ -19,6 +19,7 @@
 13. A node that isn't disabled, or below a disabled one, is never left out, and keeps all of its lines.
 14. A listing is never accepted if a comment hides text behind a CR.
 15. `renumber` and `apply` never send their output to a listing's file.
+16. No node is left out without a warning while a printed one has its handle as a plain number, or its path as a string.
 
 ## Other rules
 The owner has settled these:
@@ -49,5 +50,6 @@ The rest are the program's own choices:
 - `apply` finishes with each listing before it reads the next, and asks last whether the output is going to that listing's file. So a listing's own mistake or rejection comes before exit code 3, and that comes before anything in a later listing.
 - If the routines disagree on any overlay, `apply` goes on with the walk's numbers, and exit code 4 takes the place of 0 or 1. A later exit code of 2 or 3 stands, unless it's only that `--omit-disabled` leaves no nodes.
 - Only an `&` reference in the merged tree keeps a node from being left out. One on a line that an overlay has replaced doesn't.
+- `--omit-disabled`'s warnings are written before its output, so they're given even if that then fails, or its reader stops early. A warning that can't be written changes neither the output nor the exit code.
 - Before `bench` times anything, it also compares the routines with a base that leaves just enough room for each overlay, and with one that leaves too little.
 - `bench --nodes` goes up to 2,147,483,647, so that the generated handles always fit. Memory runs out well before that, at about 650 MB for each million nodes.

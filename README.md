@@ -101,7 +101,7 @@ Everything is held in memory. Fifty overlays of 1,000 nodes on a base of 200,000
 - **A node is below another** if its path starts with the other's and then `/`, wherever it's listed and whatever its own status. So `/soc/uart2` isn't below `/soc/uart`. Every other node is below `/`.
 - **A node's lines** go from its path to its last property, with any comments and blank lines between those. All other lines stay, and so do gaps among the handles.
 - **A node is still printed if a printed node has an `&` reference to it,** since that would otherwise point at nothing. So are the nodes above it, which keeps it disabled, and whatever those refer to in turn. To be rid of it, disable the node that refers to it, or replace that property.
-- **A plain number keeps no node,** since it can't be told from any other number. So in an overlay, name the base's nodes by their paths.
+- **A plain number or a string keeps no node,** since it may not be a reference. It only gets a [warning](#warnings). So in an overlay, name the base's nodes by `&` and their paths.
 - **Whatever fails without the option** fails in the same way, first. If no node would be left, nothing is printed, and the exit code is 2.
 
 With this as the merged tree, only `/spi` and `/spi/flash` are left out:
@@ -117,6 +117,20 @@ With this as the merged tree, only `/spi` and `/spi/flash` are left out:
       status = "okay"
 
 On 4 cores, the option adds 10% to 30% to the time for a base of 2 million nodes, and no memory to speak of. It sorts the paths, so it can double the time if they come in random order and have hardly any properties.
+
+### Warnings
+
+If a printed node may point at one that's left out, standard error says so. The output and the exit code stay the same.
+
+    phandles: left out /gpio, but a printed node has the number 7
+    phandles: left out /uart, but a printed node has its path
+
+- **A plain number counts** if it equals the node's handle in the merged tree, however it's spelled. The message gives it in decimal.
+- **A string counts** if it's exactly the node's path, or that path, `:` and anything, as in `"/uart:115200n8"`.
+- Only the printed nodes' values count, and never their comments.
+- Each node gets each warning once at most, in the tree's order, with the number's first.
+
+**A warning can be a false alarm,** since the tool doesn't know what a property means. If handle 2 is left out, `reset-gpios = &7 2 0` gets one, though that 2 is a pin.
 
 ## Before you merge
 
@@ -185,6 +199,6 @@ These are compared with a plain version, on generated and damaged listings:
 - Finding the place of every handle and fixup and of nothing else, and telling when a node repeats its own handle. That includes what the proofs above take for granted.
 - Keeping each piece with its own part of the text.
 
-`apply`'s whole output is compared with a slow model's, on generated stacks of overlays. That covers where each line goes, how numbers are spelled, and the order in which named nodes get their handles. Tests on those stacks also check that every printed reference points at the node that it meant, and that applying them at once prints the same as applying them one at a time. The output with `--omit-disabled` is compared with the model's too, and is checked to be the usual result less some whole lines, and to be valid as a base.
+`apply`'s whole output is compared with a slow model's, on generated stacks of overlays. That covers where each line goes, how numbers are spelled, and the order in which named nodes get their handles. Tests on those stacks also check that every printed reference points at the node that it meant, and that applying them at once prints the same as applying them one at a time. The output with `--omit-disabled` is compared with the model's too, and is checked to be the usual result less some whole lines, and to be valid as a base. Its warnings are compared with the model's as well.
 
 Opening the files, printing the pieces in order, the messages, the exit codes and the benchmark are only tested too. Apart from the two routines, no code is proved never to crash or hang.

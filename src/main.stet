@@ -167,6 +167,12 @@ fn print(text: [u8]) {
   }
 }
 
+// There may be millions, so they're written all at once.
+fn warn(warnings: [Text]) {
+  if warnings.is_empty() { return }
+  io.print_error(warnings.map(warning => "phandles: {warning}").join("\n"))
+}
+
 fn renumber(
   base_file: cli.File,
   overlay_file: cli.File,
@@ -249,8 +255,10 @@ fn apply(
 
   if not options.omit_disabled {
     print(board.text())
-  } else if board.text_without_disabled() is some(text) {
-    print(text)
+  } else if board.without_disabled() is some(trimmed) {
+    // These come first, since a reader that stops early, as `head` does, ends the program.
+    warn(trimmed.warnings)
+    print(trimmed.text)
   } else {
     emptied = "no nodes are left without the disabled ones"
     if not routines_agree { fail disagreement(emptied) }

@@ -30,8 +30,10 @@ pub fn Board.text(self) -> Text {
   text
 }
 
+pub data Trimmed { text: Text, warnings: List<Text> }
+
 // Returns none if no node is left.
-pub fn Board.text_without_disabled(self) -> Text? {
+pub fn Board.without_disabled(self) -> Trimmed? {
   is_printed = omitting.choose(@nodes, @registry)
   if not is_printed.has(true) { return none }
 
@@ -42,7 +44,23 @@ pub fn Board.text_without_disabled(self) -> Text? {
     text.add(node_text[start..])
   }
 
-  text
+  Trimmed { text, warnings: @warnings(is_printed) }
+}
+
+fn Board.warnings(self, is_printed: [Bool]) -> List<Text> {
+  var warnings = List<Text>()
+  for at, mentions in omitting.find_mentions(@nodes, @registry, is_printed) {
+    path = @nodes.key_at(at)
+    if mentions.by_number {
+      warnings.push("left out {path}, but a printed node has the number {@registry.handles[path]}")
+    }
+
+    if mentions.by_path {
+      warnings.push("left out {path}, but a printed node has its path")
+    }
+  }
+
+  warnings
 }
 
 // Fails if the overlay has a mistake. If it doesn't fit, the board is of no more use.

@@ -217,7 +217,7 @@ test "a damaged overlay is refused, or else gives a listing that can be a base" 
 // Returns none if no node is left.
 fn trimmed(base: Str, overlays: [Text] = []) -> Text? {
   board = board_after(base, overlays) else panic("the overlays should fit")
-  board.text_without_disabled()
+  board.without_disabled()?.text
 }
 
 const off = "  status = \"disabled\"\n"

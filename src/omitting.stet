@@ -1,4 +1,4 @@
-// Chooses which of a merged tree's nodes `--omit-disabled` prints.
+// Chooses which of a merged tree's nodes `--omit-disabled` prints, and which it warns of.
 import graph { Graph }
 import parallel
 import ./hierarchy { lies_below }
@@ -154,3 +154,36 @@ fn on_or_needed(is_off: [Bool], needs: [(Int, Int)]) -> List<Bool> {
   _ = needed.mark_reached(edit is_printed, on, (_, _) => true)
   is_printed
 }
+
+// Whether some printed node has a node's handle as a plain number, and its path as a string.
+pub data Mentions { by_number: Bool = false, by_path: Bool = false }
+
+// Says how each node that's left out is mentioned.
+pub fn find_mentions(nodes: Nodes, registry: Registry, is_printed: [Bool]) -> List<Mentions> {
+  require is_printed.size == nodes.size
+
+  var mentions = List.filled(nodes.size, Mentions {})
+  if not is_printed.has(false) { return mentions }
+
+  owners = owners_among(nodes, registry, is_printed.map(printed => not printed))
+  found = parallel.filled_by(nodes.size, at => {
+    if not is_printed[at] { return [] }
+    listing.plain_values(nodes.value_at(at)).filter_map(value => match value {
+      :number(number) => owners.get(number).map(other => Mention.number(other))
+      :string(text) => nodes.position(text.cut(':').0).map(other => Mention.path(other))
+    })
+  })
+
+  for in_node in found {
+    for mention in in_node {
+      match mention {
+        :number(other) => mentions[other].by_number = true
+        :path(other) => mentions[other].by_path = not is_printed[other]
+      }
+    }
+  }
+
+  mentions
+}
+
+type Mention = number(Size) | path(Size)
