@@ -175,11 +175,12 @@ The rest of merging is only tested. That includes reading each listing's numbers
 
 **Leaving out disabled nodes**
 
-These are about which nodes are chosen to be printed. Reading a node's status and its references is only tested, and so is writing the text.
+These are about which nodes are chosen to be printed, and which to be warned of. Reading a node's status and its values is only tested, and so is writing the text and the warnings.
 - A node is only left out if it's disabled, or below one that is.
 - No node is left out if a printed one has an `&` reference to it. A node that's only referred to by a plain number can be left out.
+- A node that's left out is chosen for the warning whenever a printed one has its handle as a plain number, or its path as a string, alone or before a `:`.
 
-It's only tested that the other disabled nodes, and those below them, really are left out, and that a printed node keeps the ones above it.
+It's only tested that the other disabled nodes, and those below them, really are left out, that a printed node keeps the ones above it, and that there are no other warnings.
 
 **Files**
 
