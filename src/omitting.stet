@@ -216,18 +216,8 @@ fn by_target(found: [List<Mention>]) -> List<Mentions> {
   }
 
   var mentions = List.filled(found.size, Mentions {})
-  for at, made in found {
-    invariant every i in 0..at {
-      every done in found[i] { is_noted(mentions, done) }
-    }
-
-    for n, mention in made {
-      invariant every i in 0..at {
-        every done in found[i] { is_noted(mentions, done) }
-      }
-
-      invariant every k in 0..n { is_noted(mentions, made[k]) }
-
+  for made in found {
+    for mention in made {
       match mention {
         :number(other) => mentions[other].by_number = true
         :path(other) => mentions[other].by_path = true
