@@ -1,7 +1,7 @@
 # Notes
 
 ## Open questions about the spec
-- **What should `apply --omit-disabled` do when a node that's printed has an `&` reference to one that would be left out?** The ticket says to leave it out, but the reference would then point at nothing, which breaks rule 9. So for now that node is printed, whole and with its status as it was. So are the listed nodes above it, since it would otherwise lose the parent that disables it, and whatever those nodes refer to in turn. Nothing else below them is. The other way to keep rule 9 is to refuse such a tree.
+None.
 
 ## Rules that must always hold
 1. Both routines give the same renumbered overlay, and reject the same overlays. If they ever don't, the table-driven one isn't used.
@@ -31,6 +31,8 @@ The owner has settled these:
 - `renumber` doesn't compare the two listings' paths. If the overlay gives a handle to a node that has one in the base, that handle moves like any other, and keeping the base's is the job of whatever merges them. `apply` does keep it.
 - A plain number is never checked against the base.
 - A crafted edit needn't be caught if it keeps a piece's CRC-64. One that's made to a large overlay during the run, and also keeps the file's size and time, is printed unchecked.
+- With `--omit-disabled`, a node stays if a printed one has an `&` reference to it. It's printed whole and with its status as it was. So are the listed nodes above it, and whatever those nodes refer to in turn. Nothing else below them is.
+- Messages go to standard error, even if that's been sent to a listing. So `&>> BASE` adds the refusal's message to the base.
 
 The rest are the program's own choices:
 - The base and the overlay are held to the same format. The first mistake that's found is reported as `FILE:LINE:COLUMN`. The base is checked first, so one with no nodes is named whatever is wrong with the overlay.
