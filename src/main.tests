@@ -203,6 +203,59 @@ test "a handle moves even if its node has one in the base" with scenarios {
   })
 }
 
+test "a number that moves keeps its radix, and nothing that only looks like one moves"
+    with scenarios {
+  overlay = """
+    /uart  // uses &7
+      clocks = &007 007 &0x000A
+      label = "&7"
+      phandle = 0xA
+    /osc
+      phandle = 7
+      linux,phandle = 0x07
+
+    """
+  renumbered = """
+    /uart  // uses &7
+      clocks = &257 007 &0x0104
+      label = "&7"
+      phandle = 0x104
+    /osc
+      phandle = 257
+      linux,phandle = 0x101
+
+    """
+  with_tool(() => {
+    expect renumber_texts("/gpio\n  phandle = 250\n/intc\n  phandle = 3\n", overlay)
+      == CommandResult { stdout: renumbered }
+  })
+}
+
+test "a handle may move up to the largest valid one, and no further" with scenarios {
+  overlay = "/osc\n  phandle = 1\n/uart\n  phandle = 0x2\n  clocks = &1 0xffffffff\n"
+  renumbered = "/osc\n  phandle = 4294967293\n/uart\n  phandle = 0xfffffffe\n"
+    + "  clocks = &4294967293 0xffffffff\n"
+  with_tool(() => {
+    expect renumber_texts("/gpio\n  phandle = 0xfffffffc\n", overlay)
+      == CommandResult { stdout: renumbered }
+    expect renumber_texts("/gpio\n  phandle = 0xfffffffd\n", overlay)
+      == failure(1, sample_rejection)
+  })
+}
+
+test "an overlay's fixup can't point at one of the base's handles" with scenarios {
+  with_tool(() => {
+    expect renumber_texts(
+      "/gpio\n  phandle = 7\n",
+      "/osc\n  phandle = 1\n/uart\n  clocks = &1 &7\n",
+    )
+      == failure(
+        2,
+        "overlay:4:16: no node in this listing has the handle that this fixup points at",
+      )
+  })
+}
+
 test "a byte that isn't UTF-8 is reported where it is" with scenarios {
   with_tool(() => {
     // This is é in Latin-1, or else the start of a character that's cut off.
@@ -348,6 +401,14 @@ test "apply keeps a node's handle, and points the overlay's fixups at it" with s
   })
 }
 
+test "apply keeps the spelling of a number that doesn't change" with scenarios {
+  base = "/gpio\n  phandle = 7\n"
+  with_tool(() => {
+    expect apply_texts(base, ["{base}/led\n  gpios = &007 &02\n/pwm\n  phandle = 02\n"])
+      == CommandResult { stdout: "{base}/led\n  gpios = &007 &9\n/pwm\n  phandle = 9\n" }
+  })
+}
+
 test "apply names the first listing that fails, and prints nothing" with scenarios {
   with_tool(() => {
     bad = "/\n  phandle = 0"
@@ -454,6 +515,12 @@ test "if the routines disagree on any overlay, apply goes by the walk, and says 
   })
 }
 
+test "a later mistake is reported in place of a disagreement" with scenarios {
+  with_program(main_with_idle_remap, () => {
+    expect apply_texts(gpio_base, ["/a\nphandle = 1", ""]) == no_nodes("second")
+  })
+}
+
 const omit = "apply --omit-disabled"
 
 test "apply leaves a disabled node out only with --omit-disabled" with scenarios {
@@ -477,6 +544,14 @@ test "apply leaves a disabled node out only with --omit-disabled" with scenarios
 
 const off = "  status = \"disabled\"\n"
 
+test "--omit-disabled keeps a node that's referred to, and what that one needs" with scenarios {
+  kept = "/crystal\n{off}  phandle = 1\n/i2c\n{off}  clocks = &1\n/i2c/gpio\n"
+  with_tool(() => {
+    expect apply_texts("{kept}/i2c/eeprom\n/spi\n{off}", ["/led\n  gpios = &/i2c/gpio 3\n"], omit)
+      == CommandResult { stdout: "{kept}  phandle = 2\n/led\n  gpios = &2 3\n" }
+  })
+}
+
 fn with_warnings(stdout: Str, warnings: [Text]) -> CommandResult {
   CommandResult { stdout, stderr: warnings.map(text => "phandles: {text}\n").join("") }
 }
@@ -491,6 +566,17 @@ test "--omit-disabled warns of a plain number that's the handle of a node it lef
     led = "/led\n  gpios = 0x0C 1\n"
     expect apply_texts("{led}/i2c\n{off}  phandle = 10\n", ["/i2c/expander\n  phandle = 2\n"], omit)
       == with_warnings(led, ["left out /i2c/expander, but a printed node has the number 12"])
+  })
+}
+
+test "a warning may be a false alarm, as for a pin's number" with scenarios {
+  with_tool(() => {
+    gpio = "/gpio\n  phandle = 7\n"
+    uart = "/uart\n  reset-gpios = &/gpio 2 0\n"
+    expect apply_texts("/spi\n{off}  phandle = 2\n{gpio}", [uart], omit)
+      == with_warnings("{gpio}/uart\n  reset-gpios = &7 2 0\n", [
+        "left out /spi, but a printed node has the number 2",
+      ])
   })
 }
 
@@ -589,7 +675,8 @@ test "bench reports on each size that it's given" with scenarios {
 
 test "bench refuses a size whose handles might not fit" with scenarios {
   with_tool(() => {
-    expect run_command("bench --nodes {each(0, 0x8000_0000)}").exit_code == 2
+    outcome = run_command("bench --nodes {each(0, 0x8000_0000)}")
+    expect outcome.exit_code == 2 and outcome.stdout == "" and outcome.stderr.contains("--nodes")
   })
 }
 
