@@ -4,7 +4,7 @@ import extra/timing
 import ./generator { NodeCount }
 import ./listing
 import ./renumbering
-import ./section { Section }
+import ./section { Routine, Section }
 import ./tree { Tree, max_handle }
 
 // With just one, the processor would learn its branches by heart.
@@ -13,7 +13,7 @@ const trees_per_size = 8
 pub type Disagreement {}
 
 // Returns a report to print. `fast` is only timed once it has agreed with the walk on every tree.
-pub fn run(node_count: NodeCount, seed: u64, fast: fn(take Section, u32) -> Section?) -> Text {
+pub fn run(node_count: NodeCount, seed: u64, fast: Routine) -> Text {
   var rng = random.new(seed), jobs = List<(Section, u32)>()
   for _ in 0..trees_per_size {
     base_highest = generate_tree(edit rng, node_count).highest_handle()
@@ -41,11 +41,7 @@ fn generate_tree(edit rng: random.Rng, node_count: NodeCount) -> Tree {
 
 // Generated handles are far from the limit, so this also tries a base that leaves just enough room
 // for the overlay, and one that leaves too little.
-fn routines_agree(
-  base_highest: u32,
-  overlay: Section,
-  fast: fn(take Section, u32) -> Section?,
-) -> Bool {
+fn routines_agree(base_highest: u32, overlay: Section, fast: Routine) -> Bool {
   room = max_handle - overlay.highest
   [base_highest, room, room + 1].all(
     highest => renumbering.renumber(highest, overlay, fast).routines_agree

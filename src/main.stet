@@ -7,7 +7,7 @@ import ./benchmark
 import ./generator { NodeCount }
 import ./listing
 import ./merging { Board }
-import ./section { Section }
+import ./section { Routine }
 import ./source { Source }
 import ./survey { Survey }
 import ./tree { max_handle }
@@ -173,11 +173,7 @@ fn warn(warnings: [Text]) {
   io.print_error(warnings.map(warning => "phandles: {warning}").join("\n"))
 }
 
-fn renumber(
-  base_file: cli.File,
-  overlay_file: cli.File,
-  fast: pure fn(take Section, u32) -> Section?,
-) {
+fn renumber(base_file: cli.File, overlay_file: cli.File, fast: Routine) {
   // It only prints the overlay that was read, shifted by the highest handle of the base that was.
   claim before Survey.print(printed, _) {
     any read_listing(first) returned base {
@@ -227,12 +223,7 @@ fn why_rejected(base_highest: Int, handle: Int) -> Text {
     + "0x{base_highest.hex(1)}, is above the largest valid handle, 0x{max_handle.hex(1)}"
 }
 
-fn apply(
-  base_file: cli.File,
-  overlay_files: [cli.File],
-  options: ApplyOptions,
-  fast: pure fn(take Section, u32) -> Section?,
-) {
+fn apply(base_file: cli.File, overlay_files: [cli.File], options: ApplyOptions, fast: Routine) {
   var board = Board(read_text(base_file)) catch scan.ParseError(e) { fail malformed(base_file, e) }
   check_not_output(base_file)
 
@@ -273,7 +264,7 @@ fn read_text(file: cli.File) -> Text {
   listing.decode(io.read(file.path()) catch e { fail unreadable(e) })
 }
 
-fn bench(options: BenchOptions, fast: pure fn(take Section, u32) -> Section?) {
+fn bench(options: BenchOptions, fast: Routine) {
   node_counts = if options.nodes.is_empty() { default_node_counts } else { options.nodes }
   for at, node_count in node_counts {
     report = benchmark.run(node_count, options.seed, fast) catch _ {
@@ -292,7 +283,7 @@ fn disagreement(consequence: Str) -> Failure {
   }
 }
 
-fn run(fast: pure fn(take Section, u32) -> Section?) -> u8 {
+fn run(fast: Routine) -> u8 {
   command = cli.read<Command>("phandles") catch e { return cli.report(e) }
   {
     match command {

@@ -6,7 +6,7 @@ import ./outline { Node }
 import ./properties { Property }
 import ./registry { Handle, Owners, Registry }
 import ./renumbering { Verdict }
-import ./section { Section }
+import ./section { Routine }
 
 pub type Board {
   preamble: Text,          // the lines before the first node
@@ -64,8 +64,7 @@ fn Board.warnings(self, is_printed: [Bool]) -> List<Text> {
 }
 
 // Fails if the overlay has a mistake. If it doesn't fit, the board is of no more use.
-pub fn Board.apply(edit self, text: Str, fast: fn(take Section, u32) -> Section?) -> Verdict
-    fails scan.ParseError {
+pub fn Board.apply(edit self, text: Str, fast: Routine) -> Verdict fails scan.ParseError {
   claim registry.keeps_handles(old @registry, @registry)
 
   // The references are worked out from the handles that the nodes end up with.

@@ -1,6 +1,6 @@
 // Keeps track of which node has which handle, as overlays are merged into a tree.
 import ./renumbering { Verdict }
-import ./section { Section }
+import ./section { Routine, Section }
 import ./tree { Role, Tree, max_handle }
 
 pub type Handle = u32 where 1 <= it <= max_handle
@@ -44,12 +44,7 @@ fn Registry.add_if_new(edit self, path: Str, handle: Handle) {
 
 // Adds the overlay's handles, moved up by the highest so far, unless one doesn't fit. A node that
 // already has a handle keeps it, so the overlay's numbers for that node don't have to fit.
-pub fn Registry.add_overlay(
-  edit self,
-  overlay: Tree,
-  owners: Owners,
-  fast: fn(take Section, u32) -> Section?,
-) -> Verdict {
+pub fn Registry.add_overlay(edit self, overlay: Tree, owners: Owners, fast: Routine) -> Verdict {
   claim keeps_handles(old self, self)
 
   // It's rejected exactly when a node that has no handle yet would get one that's too large.

@@ -3,7 +3,7 @@ const agreed = Verdict { fits: true, routines_agree: true }
 fn with_gpio(handle: Handle) -> Registry { Registry(Map.of_pairs([(handle, "/gpio")])) }
 
 // Adds an overlay in which /gpio has the handle 500 and /clock has 2, with a fixup to each.
-fn Registry.add_sample(edit self, fast: fn(take Section, u32) -> Section?) -> Verdict {
+fn Registry.add_sample(edit self, fast: Routine) -> Verdict {
   overlay = Tree([2, 500, 9, 500, 2], [:fixup, :handle, :number, :fixup, :handle]) catch _ {
     panic("the sample should be valid")
   }

@@ -1,7 +1,7 @@
 // Runs both routines, and decides whose answer to use.
 import parallel
 import ./piece { Piece }
-import ./section { Section }
+import ./section { Routine, Section }
 
 pub data Outcome<T> {
   overlay: T?,  // none if it's rejected
@@ -9,11 +9,7 @@ pub data Outcome<T> {
 }
 
 // `fast` is section.remap. It's a parameter so that tests can pass a faulty one.
-pub fn renumber(
-  base_highest: u32,
-  overlay: Section,
-  fast: fn(take Section, u32) -> Section?,
-) -> Outcome<Section> {
+pub fn renumber(base_highest: u32, overlay: Section, fast: Routine) -> Outcome<Section> {
   // The overlay is shifted if it fits, and rejected if it doesn't.
   claim (result.overlay is not none) == section.fits(overlay, base_highest)
   claim if result.overlay is some(moved) { section.is_shifted(overlay, moved, base_highest) }
@@ -61,7 +57,7 @@ pub data Verdict { fits: Bool, routines_agree: Bool }
 pub fn renumber_all(
   base_highest: u32,
   take pieces: List<Piece>,
-  fast: pure fn(take Section, u32) -> Section?,
+  fast: Routine,
 ) -> Outcome<List<Piece>> {
   claim (result.overlay is not none)
     == every one in old pieces { section.fits(one.section, base_highest) }

@@ -44,6 +44,10 @@ spec fn handles_and_fixups(whole: Tree, end: Int) -> [u32] {
   range_list(0, end).filter(at => whole.roles[at] is :handle | :fixup).map(at => whole.cells[at])
 }
 
+// Moves an overlay's handles up by the base's highest, or returns none if they don't fit. The two
+// real ones are `walk` and `remap`.
+pub type Routine = pure fn(take Section, u32) -> Section?
+
 pub spec fn fits(overlay: Section, shift: Int) -> Bool {
   every entry in overlay.table { entry + shift < 0xffff_ffff }
 }

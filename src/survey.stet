@@ -7,7 +7,7 @@ import ./padded { Padded }
 import ./path_hashes { PathHashes }
 import ./piece { Piece }
 import ./renumbering { Outcome }
-import ./section { Section }
+import ./section { Routine }
 import ./source { Source }
 
 // A piece and what's made from it should fit in a core's own cache.
@@ -115,11 +115,7 @@ fn read_batch(source: Source, cuts: [Size], seed: u64) -> Batch {
 }
 
 // Runs both routines on each piece.
-pub fn Survey.renumber(
-  take self,
-  base_highest: u32,
-  fast: pure fn(take Section, u32) -> Section?,
-) -> Outcome<Survey> {
+pub fn Survey.renumber(take self, base_highest: u32, fast: Routine) -> Outcome<Survey> {
   // The whole overlay is shifted if it fits, and rejected if it doesn't.
   claim (result.overlay is not none) == fits(old self, base_highest)
   claim if result.overlay is some(moved) { is_shifted(old self, moved, base_highest) }
