@@ -5,10 +5,10 @@ import ./piece { Piece, are_shifted }
 import ./section { Section }
 import ./tree { Role, max_handle }
 
-part handle_bitmap, handle_table
+part handle_bitmap, handle_set
 
 // Returns the highest handle, or 0 if there are none. Returns none unless each handle is valid and
-// belongs to one node, and each fixup points at one of them. The seed is for a hash table.
+// belongs to one node, and each fixup points at one of them. The seed is for a hash set.
 pub fn highest_if_sound(pieces: [Piece], seed: u64) -> u32? {
   claim (result is not none) == is_sound(pieces)
   claim if result is some(found) { is_highest(pieces, found) }
@@ -22,7 +22,7 @@ pub fn highest_if_sound(pieces: [Piece], seed: u64) -> u32? {
   passes = if highest / 8 <= entries {
     check_by_bitmap(pieces, highest)
   } else {
-    check_by_table(pieces, seed)
+    check_by_set(pieces, seed)
   }
 
   if passes { highest } else { none }

@@ -1,7 +1,7 @@
 // Looks for a node that's listed twice, by the hashes of a listing's paths.
 //
-// One table for millions of hashes wouldn't fit in a cache. So they're grouped by their top bits,
-// and each group gets a small table of its own.
+// One set of millions of hashes wouldn't fit in a cache. So they're grouped by their top bits,
+// and each group gets a small set of its own.
 import masks
 import parallel
 import cpu/simd512
@@ -92,7 +92,7 @@ pub fn any_repeated(all: [PathHashes]) -> Bool {
 fn any_repeated_in(all: [PathHashes], first_group: Size, end_group: Size) -> Bool {
   var slots = List<u64>()
   for group in first_group..end_group {
-    // A table that's mostly empty seldom needs a second probe.
+    // A set that's mostly empty seldom needs a second probe.
     count = all.sum(some_hashes => some_hashes.group(group).size)
     slots.clear()
     slots.grow_to(1 << (4 * count).bit_width(), 0)
@@ -106,7 +106,7 @@ fn any_repeated_in(all: [PathHashes], first_group: Size, end_group: Size) -> Boo
   false
 }
 
-// Returns false if one of the hashes is already in the table.
+// Returns false if one of the hashes is already in the set.
 fn add_new(edit slots: [u64], hashes: [Kept]) -> Bool {
   mask = slots.size - 1
   for hash in hashes {

@@ -86,7 +86,7 @@ pub fn Reader.read(edit self, edit text: Padded, edit hashes: List<u64>) -> Piec
   names = @names[..@positions.size - path_count]
   if not mark_handles(edit text, @positions, names, edit @marks) { return none }
 
-  @marks.fixups(edit @positions)
+  @marks.handles_and_fixups(edit @positions)
   (gaps, long_gaps) = gaps_between(@positions)
   Piece { section: section_at(text.bytes, @positions), gaps, long_gaps }
 }
@@ -154,7 +154,7 @@ fn sort_landmarks(bytes: [u8], landmarks: [Int], edit paths: [Int], edit names: 
   path_count
 }
 
-// Checks each `phandle` property, and marks its number among the fixups. Returns false if one
+// Checks each `phandle` property, and marks its number as a handle. Returns false if one
 // isn't a single plain number, or gives its node a second handle. `names` are indexes of landmarks.
 simd fn mark_handles(edit text: Padded, landmarks: [Int], names: [Int], edit marks: Marks) -> Bool {
   var last_node = -1, last_handle: Size = 0
@@ -176,7 +176,7 @@ simd fn mark_handles(edit text: Padded, landmarks: [Int], names: [Int], edit mar
     }
 
     (last_node, last_handle) = (node, at)
-    marks.add_fixup(at)
+    marks.add_handle(at)
   }
 
   true

@@ -37,7 +37,7 @@ pub spec fn Survey.is_from(self, source: Source) -> Bool { identical(@source, so
 
 type Malformed {}
 
-// Returns none if the listing is malformed. The seed is for hash tables.
+// Returns none if the listing is malformed. The seed is for hashing.
 pub fn read(take source: Source, seed: u64, piece_size: Size = usual_piece_size) -> Survey? {
   claim if succeeds and result is some(found) {
     identical(found.source, old source) and not found.has_moved

@@ -21,7 +21,7 @@ const empty_row = [u64(0); lane_count]
 data Findings {
   // The start of each path, and the end of each property's name that may be a `phandle`.
   landmarks: Row = empty_row,
-  fixups: Row = empty_row,  // the first digit of each
+  handles_and_fixups: Row = empty_row,  // the first digit of each
   // The end of each number that has so many digits that it may not fit in 32 bits.
   long_numbers: Row = empty_row,
 }
@@ -31,10 +31,10 @@ pub type Marks { steps: List<Findings> }
 
 pub fn Marks.new() -> Marks { Marks { steps: [] } }
 
-// Adds a position to those that `fixups` lists.
-pub fn Marks.add_fixup(edit self, at: Size) {
+// `check` only marks the fixups. A handle is marked by whoever follows up its landmark.
+pub fn Marks.add_handle(edit self, at: Size) {
   block = (at - margin) / block_size
-  @steps[block % @steps.size].fixups[block / @steps.size] |= u64(1) << (at % block_size)
+  @steps[block % @steps.size].handles_and_fixups[block / @steps.size] |= u64(1) << (at % block_size)
 }
 
 // These three replace what's in `positions` with the marks of one kind, in order.
@@ -42,8 +42,8 @@ pub simd fn Marks.landmarks(self, edit positions: List<Int>) {
   @list(edit positions, (findings, lane) => findings.landmarks[lane])
 }
 
-pub simd fn Marks.fixups(self, edit positions: List<Int>) {
-  @list(edit positions, (findings, lane) => findings.fixups[lane])
+pub simd fn Marks.handles_and_fixups(self, edit positions: List<Int>) {
+  @list(edit positions, (findings, lane) => findings.handles_and_fixups[lane])
 }
 
 pub simd fn Marks.long_numbers(self, edit positions: List<Int>) {
@@ -412,7 +412,11 @@ simd fn apply_rules(planes: [Planes], edit saved: Carries, edit findings: [Findi
       last.hs[lane] = hs
     }
 
-    findings[step] = Findings { landmarks: landmark_row, fixups: fixup_row, long_numbers: long_row }
+    findings[step] = Findings {
+      landmarks: landmark_row,
+      handles_and_fixups: fixup_row,
+      long_numbers: long_row,
+    }
   }
 
   saved = last

@@ -107,7 +107,8 @@ fn marked(text: Str, list: fn(Marks, edit List<Int>)) -> List<Text> {
 test "paths, handles and fixups are marked, but not in a string or a comment" {
   text = "/a // /b &1\nphandle = 1\n /c\nd = \"&2\" &3 &0x4 &5 &6\n".repeat(20)
   expect marked(text, Marks.landmarks).join(";") + ";" == "/a // /b &1; = 1;/c;".repeat(20)
-  expect marked(text, Marks.fixups).join(";") + ";" == "3 &0x4 &5 &6;0x4 &5 &6;5 &6;6;".repeat(20)
+  expect marked(text, Marks.handles_and_fixups).join(";") + ";"
+    == "3 &0x4 &5 &6;0x4 &5 &6;5 &6;6;".repeat(20)
 }
 
 test "a number is marked if it may be too large" {

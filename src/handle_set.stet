@@ -1,8 +1,8 @@
-// Checks handles that are far apart, with a hash table.
+// Checks handles that are far apart, with a hash set.
 part of handles
 
 // A set of handles, in which 0 is an empty slot.
-type Table { slots: List<u32>, multiplier: u64 }
+type HandleSet { slots: List<u32>, multiplier: u64 }
   // No empty slot lies between a handle's home and its slot, so a search doesn't stop short of it.
   claim every at, handle in @slots {
     if handle != 0 {
@@ -21,16 +21,16 @@ spec fn is_filled_between(slots: [u32], from: Int, to: Int) -> Bool {
   }
 }
 
-spec fn Table.holds(self, handle: u32) -> Bool { handle != 0 and @slots.has(handle) }
+spec fn HandleSet.holds(self, handle: u32) -> Bool { handle != 0 and @slots.has(handle) }
 
-// The table is too large for a fast cache, so a slot is fetched this many entries early.
+// The set is too large for a fast cache, so a slot is fetched this many entries early.
 const lookahead = 16
 
-fn check_by_table(pieces: [Piece], seed: u64) -> Bool {
+fn check_by_set(pieces: [Piece], seed: u64) -> Bool {
   claim result == is_consistent(pieces)
 
   total = pieces.sum(piece => piece.section.roles.count(role => role is :handle))
-  var handles = Table { slots: List.filled(3 * total + 1, 0), multiplier: seed | 1 }
+  var handles = HandleSet { slots: List.filled(3 * total + 1, 0), multiplier: seed | 1 }
   for n, piece in pieces {
     invariant every number: u32 {
       count(pieces[..n], :handle, number) == Int(handles.holds(number))
@@ -81,7 +81,7 @@ fn entries_with_role(section: Section, role: Role) -> List<u32> {
 }
 
 // Returns false if one is a repeat, or 0.
-fn Table.add_all(edit self, handles: [u32]) -> Bool {
+fn HandleSet.add_all(edit self, handles: [u32]) -> Bool {
   claim if result {
     every number: u32 { Int(@holds(number)) == copies(old self, handles, number) }
   } else {
@@ -100,12 +100,12 @@ fn Table.add_all(edit self, handles: [u32]) -> Bool {
   true
 }
 
-// How many times a number is in a table and a list together.
-spec fn copies(table: Table, more: [u32], number: u32) -> Int {
-  Int(table.holds(number)) + more.count_of(number)
+// How many times a number is in a set and a list together.
+spec fn copies(set: HandleSet, more: [u32], number: u32) -> Int {
+  Int(set.holds(number)) + more.count_of(number)
 }
 
-inline fn Table.add(edit self, handle: u32) -> Bool {
+inline fn HandleSet.add(edit self, handle: u32) -> Bool {
   claim result == (handle != 0 and not (old self).holds(handle))
   claim every number: u32 {
     @holds(number) == ((old self).holds(number) or result and number == handle)
@@ -117,7 +117,7 @@ inline fn Table.add(edit self, handle: u32) -> Bool {
   true
 }
 
-fn Table.has_all(self, fixups: [u32]) -> Bool {
+fn HandleSet.has_all(self, fixups: [u32]) -> Bool {
   claim result == every fixup in fixups { @holds(fixup) }
 
   for at, fixup in fixups {
@@ -128,7 +128,7 @@ fn Table.has_all(self, fixups: [u32]) -> Bool {
   true
 }
 
-inline fn Table.prefetch(self, handle: u32) {
+inline fn HandleSet.prefetch(self, handle: u32) {
   @slots.prefetch(home(handle, @multiplier, @slots.size))
 }
 
@@ -138,7 +138,7 @@ inline fn home(handle: u32, multiplier: u64, slot_count: Size) -> Int {
 }
 
 // Returns the handle's slot, or else the empty one where it belongs.
-inline fn Table.find(self, handle: u32) -> Int {
+inline fn HandleSet.find(self, handle: u32) -> Int {
   claim 0 <= result < @slots.size and @slots[result] == if @holds(handle) { handle } else { 0 }
   claim is_filled_between(@slots, home(handle, @multiplier, @slots.size), result)
 
