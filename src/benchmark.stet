@@ -1,11 +1,11 @@
 // Times the two routines on generated trees.
 import random
 import extra/timing
+import ./cells { Cells, max_handle }
 import ./generator { NodeCount }
 import ./listing
 import ./renumbering
 import ./section { Routine, Section }
-import ./tree { Tree, max_handle }
 
 // With just one, the processor would learn its branches by heart.
 const trees_per_size = 8
@@ -16,8 +16,8 @@ pub type Disagreement {}
 pub fn run(node_count: NodeCount, seed: u64, fast: Routine) -> Text {
   var rng = random.new(seed), jobs = List<(Section, u32)>()
   for _ in 0..trees_per_size {
-    base_highest = generate_tree(edit rng, node_count).highest_handle()
-    overlay = Section.of_tree(generate_tree(edit rng, node_count))
+    base_highest = generate_cells(edit rng, node_count).highest_handle()
+    overlay = Section.of_cells(generate_cells(edit rng, node_count))
     if not routines_agree(base_highest, overlay, fast) { fail Disagreement {} }
     jobs.push((overlay, base_highest))
   }
@@ -33,10 +33,10 @@ pub fn run(node_count: NodeCount, seed: u64, fast: Routine) -> Text {
     + "{report.comparison_text("walk")}\n"
 }
 
-fn generate_tree(edit rng: random.Rng, node_count: NodeCount) -> Tree {
+fn generate_cells(edit rng: random.Rng, node_count: NodeCount) -> Cells {
   text = generator.listing(edit rng, node_count)
   generated = listing.read(text) catch _ { panic("a generated listing should be valid") }
-  generated.tree
+  generated.cells
 }
 
 // Generated handles are far from the limit, so this also tries a base that leaves just enough room

@@ -1,6 +1,6 @@
 // Makes up listings that look like a board's, for the benchmark.
 import random
-import ./tree { max_handle }
+import ./cells { max_handle }
 
 // With any more, a base's handles and an overlay's might not fit together.
 pub type NodeCount = Int where 1 <= it <= max_handle / 2

@@ -10,7 +10,7 @@ test "a generated listing is valid, and has the nodes that were asked for" (seed
   text = generated(seed, node_count)
   expect text.lines().count(line => line.starts_with("/")) == node_count
 
-  found = format.read(text).tree
+  found = format.read(text).cells
   expect found.roles.count(role => role is :handle) == node_count.ceil_div(2)
   expect found.highest_handle() <= node_count
 }
@@ -21,7 +21,7 @@ test "the seed decides the listing" {
 }
 
 test "a node has about 10 cells, of which about 1.5 have to move" {
-  found = format.read(generated(1, 1000)).tree
-  expect 9800 <= found.cells.size <= 10_200
+  found = format.read(generated(1, 1000)).cells
+  expect 9800 <= found.numbers.size <= 10_200
   expect 1400 <= found.roles.count(role => role is not :number) <= 1600
 }

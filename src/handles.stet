@@ -1,9 +1,9 @@
 // Checks a listing's handles and fixups against each other, when it's been read as many sections.
-// Tree.new is the plain version.
+// Cells.new is the plain version.
 import parallel
+import ./cells { Role, max_handle }
 import ./piece { Piece, are_shifted }
 import ./section { Section }
-import ./tree { Role, max_handle }
 
 part handle_bitmap, handle_set
 

@@ -8,7 +8,7 @@
 //     clocks = &1 0x20            // a local fixup, and a number
 //     dma-coherent
 import scan
-import ./tree { Role, Tree }
+import ./cells { Cells, Role }
 
 pub const blanks = ascii_set(" \t\r")
 const word_ends = ascii_set(" \t\r\n")
@@ -28,7 +28,7 @@ pub fn Span.within(self, text: Str) -> Str {
 }
 
 // `named` has where each path that's used as a value is, also without its `&`.
-pub data Listing { tree: Tree, spans: List<Span>, named: List<Span> }
+pub data Listing { cells: Cells, spans: List<Span>, named: List<Span> }
 
 // Whether some line starts with a path, after any blanks. One that starts with // is a comment.
 pub spec fn has_node_line(text: [u8]) -> Bool {
@@ -57,11 +57,11 @@ pub fn read(text: Str, may_name_nodes: Bool = false) -> Listing fails scan.Parse
   if reader.paths.is_empty() { fail reader.input.error_at(0, "this listing has no nodes") }
 
   Reader { input, cells, roles, spans, named, .. } = take reader
-  checked = Tree(cells, roles) catch bad {
+  checked = Cells(cells, roles) catch bad {
     fail input.error_at(spans[bad.at].start, bad.flaw.message)
   }
 
-  Listing { tree: checked, spans, named }
+  Listing { cells: checked, spans, named }
 }
 
 // The handles that the fixups point at, in some whole lines of a listing that `read` has accepted.

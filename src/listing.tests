@@ -24,15 +24,15 @@ fn refusal(text: Str, may_name_nodes: Bool = false) -> Text {
 }
 
 test "reads every part of the format" {
-  found = read(every_feature).tree
-  expect found.cells == [1, 2, 0xffff_ffff, 1, 1, 2, 2]
+  found = read(every_feature).cells
+  expect found.numbers == [1, 2, 0xffff_ffff, 1, 1, 2, 2]
   expect found.roles == [:number, :fixup, :number, :fixup, :handle, :handle, :fixup]
 }
 
 test "a listing needs a node, and one is enough" {
   text = each("", "\n", "  // nothing")
   expect refusal(text) == "1:1: this listing has no nodes"
-  expect read("{text}\n/").tree.cells.is_empty()
+  expect read("{text}\n/").cells.numbers.is_empty()
 }
 
 test "a line that isn't a node or a property is refused" {
@@ -108,10 +108,10 @@ test "damaged input is refused, or else rewritten so that it reads back" (
   if new_byte is some(byte) { input[at] = byte } else { input.truncate(at) }
   text = input.utf8_lossy()
   overlay = read(text) catch _ { return }
-  reread = read(shifted(text, 99)).tree
-  expect reread.roles == overlay.tree.roles
-  for index, cell in overlay.tree.cells {
-    expect reread.cells[index] == cell + if reread.roles[index] is :number { 0 } else { 99 }
+  reread = read(shifted(text, 99)).cells
+  expect reread.roles == overlay.cells.roles
+  for index, cell in overlay.cells.numbers {
+    expect reread.numbers[index] == cell + if reread.roles[index] is :number { 0 } else { 99 }
   }
 }
 
@@ -130,7 +130,7 @@ test "the search for fixups finds each number that the reader read after an &" (
   found = read(text)
   var expected = List<u32>()
   for at, span in found.spans {
-    if text[span.start - 1] == '&' { expected.push(found.tree.cells[at]) }
+    if text[span.start - 1] == '&' { expected.push(found.cells.numbers[at]) }
   }
 
   expect fixups(text) == expected
@@ -150,7 +150,7 @@ test "the search for plain values finds each number that the reader read without
   found = read(text)
   var expected = List<PlainValue>()
   for at, span in found.spans {
-    if text[span.start - 1] != '&' { expected.push(:number(found.tree.cells[at])) }
+    if text[span.start - 1] != '&' { expected.push(:number(found.cells.numbers[at])) }
   }
 
   expect plain_values(text).filter(value => value is :number(_)) == expected

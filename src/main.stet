@@ -4,13 +4,13 @@ import io
 import scan
 import system
 import ./benchmark
+import ./cells { max_handle }
 import ./generator { NodeCount }
 import ./listing
 import ./merging { Board }
 import ./section { Routine }
 import ./source { Source }
 import ./survey { Survey }
-import ./tree { max_handle }
 
 // No file is ever written, so the base's handles can't change.
 claim never uses files except [files.read]

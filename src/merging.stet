@@ -82,7 +82,7 @@ pub fn Board.apply(edit self, text: Str, fast: Routine) -> Verdict fails scan.Pa
   owners = owners_in(overlay, nodes)
 
   highest_before = @registry.highest
-  verdict = @registry.add_overlay(overlay.tree, owners, fast)
+  verdict = @registry.add_overlay(overlay.cells, owners, fast)
   if not verdict.fits { return verdict }
   given = @registry.give_handles(overlay.named.map(span => span.within(text)))
     else return Verdict { ..verdict, fits: false }
@@ -127,10 +127,10 @@ fn Board.add_handle_line(edit self, path: Str) {
 
 fn owners_in(found: Listing, nodes: [Node]) -> Owners {
   var owners = Map<Handle, Text>(), node_index: Size = 0
-  for at, role in found.tree.roles {
+  for at, role in found.cells.roles {
     if role is not :handle { continue }
     while nodes[node_index].span.end <= found.spans[at].start { node_index += 1 }
-    owners[found.tree.cells[at]] = nodes[node_index].path
+    owners[found.cells.numbers[at]] = nodes[node_index].path
   }
 
   owners
@@ -142,9 +142,9 @@ data Replacement { span: Span, handle: Handle }
 fn Board.new_numbers(self, text: Str, overlay: Listing, owners: Owners) -> List<Replacement> {
   // Each handle and fixup is replaced by its own node's handle, unless it's that already, and so is
   // each path. Nothing else is replaced.
-  spec cells = overlay.tree.cells
-  claim every at, number in cells {
-    overlay.tree.roles[at] is :number
+  spec numbers = overlay.cells.numbers
+  claim every at, number in numbers {
+    overlay.cells.roles[at] is :number
       or @is_handle_of_owner(owners, number, number)
       or any new in result {
         overlay.spans.get(at) == new.span and @is_handle_of_owner(owners, number, new.handle)
@@ -159,16 +159,16 @@ fn Board.new_numbers(self, text: Str, overlay: Listing, owners: Owners) -> List<
 
   claim every new in result {
     (overlay.named.has(new.span) and @is_handle_of_named(text, new.span, new.handle))
-      or any at, number in cells {
-        overlay.tree.roles[at] is not :number
+      or any at, number in numbers {
+        overlay.cells.roles[at] is not :number
           and overlay.spans.get(at) == new.span
           and @is_handle_of_owner(owners, number, new.handle)
       }
   }
 
   var replacements = List<Replacement>()
-  for at, number in overlay.tree.cells {
-    if overlay.tree.roles[at] is :number { continue }
+  for at, number in overlay.cells.numbers {
+    if overlay.cells.roles[at] is :number { continue }
     handle = @registry.handles[owners[number]]
 
     // Even a number's leading zeros stay if it hasn't changed.

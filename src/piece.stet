@@ -2,13 +2,13 @@
 // says whether a piece is malformed, and leaves it to that module to say where and why.
 import masks
 import cpu/simd512
+import ./cells { Role }
 import ./listing
 import ./numerals { Numerals, Replacements, batch_size }
 import ./padded { Padded, margin }
 import ./path_hashes
 import ./section { Section }
 import ./syntax { Marks }
-import ./tree { Role }
 
 part rewriting, proofs/rewriting
 

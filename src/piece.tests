@@ -1,7 +1,7 @@
+import ./cells { Cells, Flaw }
 import ./listing
 import ./odd_listings
 import ./plain
-import ./tree { Flaw, Tree }
 
 fn read_piece(text: [u8], edit hashes: List<u64>) -> Piece? {
   var reader = Reader(0x1234_5678_9abc_def1), padded = Padded.of(text)
@@ -18,13 +18,13 @@ const last_node = "\n/last"
 
 fn read_plainly(text: Str) -> listing.Listing { listing.read(text + last_node) }
 
-fn without_numbers(whole: Tree) -> Section {
-  Section(whole.roles.filter(role => role is not :number), Section.of_tree(whole).table)
+fn without_numbers(whole: Cells) -> Section {
+  Section(whole.roles.filter(role => role is not :number), Section.of_cells(whole).table)
 }
 
 test "a piece has the handles and fixups that the plain reader finds" (seed: u64, size: u8) {
   text = odd_listings.valid(seed, size % 16)
-  expect section_in(text) == without_numbers(read_plainly(text).tree)
+  expect section_in(text) == without_numbers(read_plainly(text).cells)
 }
 
 test "a damaged piece is refused if the plain reader refuses one of its lines" (
@@ -45,7 +45,7 @@ test "a damaged piece is refused if the plain reader refuses one of its lines" (
     return
   }
 
-  expect found == without_numbers(whole.tree)
+  expect found == without_numbers(whole.cells)
 }
 
 test "a piece is refused for what the vector code leaves open" {
@@ -89,7 +89,7 @@ test "a piece's places are those of its handles and fixups" (seed: u64, size: u8
   whole = read_plainly(text)
   var starts = List<Int>()
   for at, span in whole.spans {
-    if whole.tree.roles[at] is not :number { starts.push(span.start) }
+    if whole.cells.roles[at] is not :number { starts.push(span.start) }
   }
 
   expect_places(found, text, starts)

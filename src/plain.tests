@@ -6,14 +6,14 @@ import ./section { Section }
 // are rewritten, so that a diff shows just those.
 pub fn renumbered(text: Str, base_highest: u32) -> Text? {
   overlay = listing.read(text)
-  moved = try section.walk(Section.of_tree(overlay.tree), base_highest)
+  moved = try section.walk(Section.of_cells(overlay.cells), base_highest)
 
   var output = "", copied: Size = 0, met: Size = 0
   for at, span in overlay.spans {
-    if overlay.tree.roles[at] is :number { continue }
+    if overlay.cells.roles[at] is :number { continue }
     cell = moved.table[met]
     met += 1
-    if cell == overlay.tree.cells[at] { continue }
+    if cell == overlay.cells.numbers[at] { continue }
     output.add(text[copied..span.start])
     output.add(spelled_like(text[span.start..span.end], cell))
     copied = span.end

@@ -1,7 +1,7 @@
 // Keeps track of which node has which handle, as overlays are merged into a tree.
+import ./cells { Cells, Role, max_handle }
 import ./renumbering { Verdict }
 import ./section { Routine, Section }
-import ./tree { Role, Tree, max_handle }
 
 pub type Handle = u32 where 1 <= it <= max_handle
 
@@ -44,11 +44,11 @@ fn Registry.add_if_new(edit self, path: Str, handle: Handle) {
 
 // Adds the overlay's handles, moved up by the highest so far, unless one doesn't fit. A node that
 // already has a handle keeps it, so the overlay's numbers for that node don't have to fit.
-pub fn Registry.add_overlay(edit self, overlay: Tree, owners: Owners, fast: Routine) -> Verdict {
+pub fn Registry.add_overlay(edit self, overlay: Cells, owners: Owners, fast: Routine) -> Verdict {
   claim keeps_handles(old self, self)
 
   // It's rejected exactly when a node that has no handle yet would get one that's too large.
-  claim result.fits == every at, number in overlay.cells {
+  claim result.fits == every at, number in overlay.numbers {
     overlay.roles[at] is :number
       or has_owner_in(old self, owners, number)
       or number + old @highest < 0xffff_ffff
@@ -56,7 +56,7 @@ pub fn Registry.add_overlay(edit self, overlay: Tree, owners: Owners, fast: Rout
 
   // Each node gets a handle, and a new one is what it had in the overlay, moved up.
   claim if result.fits {
-    every at, number in overlay.cells {
+    every at, number in overlay.numbers {
       overlay.roles[at] is :number or has_owner_in(self, owners, number)
     }
   }
@@ -86,21 +86,21 @@ spec fn has_owner_in(registry: Registry, owners: Owners, number: Int) -> Bool {
     and registry.handles.has(path)
 }
 
-fn Registry.cells_that_move(self, overlay: Tree, owners: Owners) -> Section {
-  claim every at, number in overlay.cells {
+fn Registry.cells_that_move(self, overlay: Cells, owners: Owners) -> Section {
+  claim every at, number in overlay.numbers {
     overlay.roles[at] is :number or has_owner_in(self, owners, number) or result.table.has(number)
   }
 
   claim every entry in result.table {
     not has_owner_in(self, owners, entry)
-      and any at, number in overlay.cells { number == entry and overlay.roles[at] is not :number }
+      and any at, number in overlay.numbers { number == entry and overlay.roles[at] is not :number }
   }
 
   var roles = List<Role>(), table = List<u32>()
   for at, role in overlay.roles {
-    if role is :number or @handles.has(owners[overlay.cells[at]]) { continue }
+    if role is :number or @handles.has(owners[overlay.numbers[at]]) { continue }
     roles.push(role)
-    table.push(overlay.cells[at])
+    table.push(overlay.numbers[at])
   }
 
   Section(roles, table)

@@ -4,7 +4,7 @@ fn with_gpio(handle: Handle) -> Registry { Registry(Map.of_pairs([(handle, "/gpi
 
 // Adds an overlay in which /gpio has the handle 500 and /clock has 2, with a fixup to each.
 fn Registry.add_sample(edit self, fast: Routine) -> Verdict {
-  overlay = Tree([2, 500, 9, 500, 2], [:fixup, :handle, :number, :fixup, :handle]) catch _ {
+  overlay = Cells([2, 500, 9, 500, 2], [:fixup, :handle, :number, :fixup, :handle]) catch _ {
     panic("the sample should be valid")
   }
 

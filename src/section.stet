@@ -1,6 +1,6 @@
 // The two renumbering routines, and the form of an overlay that they work on.
 import cpu/simd512
-import ./tree { Role, Tree, max_handle }
+import ./cells { Cells, Role, max_handle }
 
 // Some of an overlay's cells, in order. A section may be the whole overlay, or any part of it.
 pub type Section {
@@ -23,25 +23,25 @@ pub simd fn Section.new(take roles: List<Role>, take table: List<u32>) -> Sectio
   Section { roles, table, highest }
 }
 
-pub fn Section.of_tree(whole: Tree) -> Section {
+pub fn Section.of_cells(whole: Cells) -> Section {
   claim result.roles == whole.roles
-  claim result.table == handles_and_fixups(whole, whole.cells.size)
+  claim result.table == handles_and_fixups(whole, whole.numbers.size)
 
   var table = List<u32>()
   for at, role in whole.roles {
     invariant table == handles_and_fixups(whole, at)
 
-    if role is not :number { table.push(whole.cells[at]) }
+    if role is not :number { table.push(whole.numbers[at]) }
   }
 
   Section(whole.roles, table)  // allow(slow-guard): one more pass over the roles costs little.
 }
 
 // The number in every handle and fixup before `end`, in order, and no plain number.
-spec fn handles_and_fixups(whole: Tree, end: Int) -> [u32] {
-  require end <= whole.cells.size
+spec fn handles_and_fixups(whole: Cells, end: Int) -> [u32] {
+  require end <= whole.numbers.size
 
-  range_list(0, end).filter(at => whole.roles[at] is :handle | :fixup).map(at => whole.cells[at])
+  range_list(0, end).filter(at => whole.roles[at] is :handle | :fixup).map(at => whole.numbers[at])
 }
 
 // Moves an overlay's handles up by the base's highest, or returns none if they don't fit. The two

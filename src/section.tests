@@ -1,4 +1,4 @@
-fn section_of(cells: [u32], roles: [Role]) -> Section { Section.of_tree(Tree(cells, roles)) }
+fn section_of(cells: [u32], roles: [Role]) -> Section { Section.of_cells(Cells(cells, roles)) }
 
 test "the walk shifts handles and fixups, and passes over numbers" {
   roles: List<Role> = [:fixup, :handle, :number, :handle, :fixup, :number]
@@ -24,9 +24,9 @@ test "the relocation table has the handles and fixups" {
   expect overlay.table == [4, 3, 4] and overlay.highest == 4
 }
 
-// Generated cells are seldom a valid tree, so this turns each one that would spoil it into a
+// Generated cells are seldom valid together, so this turns each one that would spoil them into a
 // number.
-fn valid_tree(drafts: [(u32, Role)]) -> Tree {
+fn valid_cells(drafts: [(u32, Role)]) -> Cells {
   var cells = drafts.map(draft => draft.0), roles = List.filled(drafts.size, Role.number)
   var handles = List<u32>()
   for at, (cell, role) in drafts {
@@ -43,31 +43,32 @@ fn valid_tree(drafts: [(u32, Role)]) -> Tree {
     }
   }
 
-  Tree(cells, roles)
+  Cells(cells, roles)
 }
 
-// The model shifts a whole tree's cells where they lie, and has no table.
-fn shifted_tree(overlay: Tree, shift: u32) -> Tree? {
-  var cells = overlay.cells
+// The model shifts a whole listing's cells where they lie, and has no table.
+fn shifted_cells(overlay: Cells, shift: u32) -> Cells? {
+  var cells = overlay.numbers
   for at, role in overlay.roles {
     if role is :number { continue }
     if Int(cells[at]) + shift > max_handle { return none }
     cells[at] += shift
   }
 
-  Tree(cells, overlay.roles)
+  Cells(cells, overlay.roles)
 }
 
 test "the remap matches the walk and the model, on both sides of the limit" (
   drafts: List<(u32, Role)>,
   base_highest: u32,
 ) {
-  whole = valid_tree(drafts)
-  overlay = Section.of_tree(whole)
+  whole = valid_cells(drafts)
+  overlay = Section.of_cells(whole)
   room = max_handle - whole.highest_handle()
   for shift in [0, base_highest, room, room + 1] {
     expect remap(overlay, shift) == walk(overlay, shift)
-    expect remap(overlay, shift) == shifted_tree(whole, shift).map(moved => Section.of_tree(moved))
+    expect remap(overlay, shift)
+      == shifted_cells(whole, shift).map(moved => Section.of_cells(moved))
   }
 
   expect remap(overlay, room) is not none
