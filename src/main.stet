@@ -7,7 +7,7 @@ import ./benchmark
 import ./cells { max_handle }
 import ./generator { NodeCount }
 import ./listing
-import ./merging { Board }
+import ./merging { Tree }
 import ./section { Routine }
 import ./source { Source }
 import ./survey { Survey }
@@ -224,14 +224,12 @@ fn why_rejected(base_highest: Int, handle: Int) -> Text {
 }
 
 fn apply(base_file: cli.File, overlay_files: [cli.File], options: ApplyOptions, fast: Routine) {
-  var board = Board(read_text(base_file)) catch scan.ParseError(e) { fail malformed(base_file, e) }
+  var tree = Tree(read_text(base_file)) catch scan.ParseError(e) { fail malformed(base_file, e) }
   check_not_output(base_file)
 
   var routines_agree = true
   for file in overlay_files {
-    verdict = board.apply(read_text(file), fast) catch scan.ParseError(e) {
-      fail malformed(file, e)
-    }
+    verdict = tree.apply(read_text(file), fast) catch scan.ParseError(e) { fail malformed(file, e) }
 
     routines_agree = routines_agree and verdict.routines_agree
     if not verdict.fits {
@@ -245,8 +243,8 @@ fn apply(base_file: cli.File, overlay_files: [cli.File], options: ApplyOptions, 
   }
 
   if not options.omit_disabled {
-    print(board.text())
-  } else if board.without_disabled() is some(trimmed) {
+    print(tree.text())
+  } else if tree.without_disabled() is some(trimmed) {
     // These come first, since a reader that stops early, as `head` does, ends the program.
     warn(trimmed.warnings)
     print(trimmed.text)

@@ -8,23 +8,23 @@ import ./registry { Handle, Owners, Registry }
 import ./renumbering { Verdict }
 import ./section { Routine }
 
-pub type Board {
+pub type Tree {
   preamble: Text,          // the lines before the first node
   nodes: Map<Text, Text>,  // each one's text by its path, in order
   registry: Registry,
 }
 
-pub fn Board.new(text: Str) -> Board fails scan.ParseError {
+pub fn Tree.new(text: Str) -> Tree fails scan.ParseError {
   base = listing.read(text)
   nodes = outline.nodes(text)
-  Board {
+  Tree {
     preamble: text[..nodes[0].span.start],
     nodes: Map.of(nodes, node => (node.path.text(), with_ending(node.span.within(text)))),
     registry: Registry(owners_in(base, nodes)),
   }
 }
 
-pub fn Board.text(self) -> Text {
+pub fn Tree.text(self) -> Text {
   var text = @preamble
   for _, node_text in @nodes { text.add(node_text) }
   text
@@ -33,7 +33,7 @@ pub fn Board.text(self) -> Text {
 pub data Trimmed { text: Text, warnings: List<Text> }
 
 // Returns none if no node is left.
-pub fn Board.without_disabled(self) -> Trimmed? {
+pub fn Tree.without_disabled(self) -> Trimmed? {
   is_printed = omitting.choose(@nodes, @registry)
   if not is_printed.has(true) { return none }
 
@@ -47,7 +47,7 @@ pub fn Board.without_disabled(self) -> Trimmed? {
   Trimmed { text, warnings: @warnings(is_printed) }
 }
 
-fn Board.warnings(self, is_printed: [Bool]) -> List<Text> {
+fn Tree.warnings(self, is_printed: [Bool]) -> List<Text> {
   var warnings = List<Text>()
   for at, mentions in omitting.find_mentions(@nodes, @registry, is_printed) {
     path = @nodes.key_at(at)
@@ -63,14 +63,14 @@ fn Board.warnings(self, is_printed: [Bool]) -> List<Text> {
   warnings
 }
 
-// Fails if the overlay has a mistake. If it doesn't fit, the board is of no more use.
-pub fn Board.apply(edit self, text: Str, fast: Routine) -> Verdict fails scan.ParseError {
+// Fails if the overlay has a mistake. If it doesn't fit, the tree is of no more use.
+pub fn Tree.apply(edit self, text: Str, fast: Routine) -> Verdict fails scan.ParseError {
   claim registry.keeps_handles(old @registry, @registry)
 
   // The references are worked out from the handles that the nodes end up with.
   claim if succeeds and result.fits {
-    any Board.new_numbers(board, source, _, _) returned replacements {
-      identical(board.registry, @registry)
+    any Tree.new_numbers(tree, source, _, _) returned replacements {
+      identical(tree.registry, @registry)
         and source == text
         and any rewritten(original, used) returned _ { original == text and used == replacements }
     }
@@ -98,7 +98,7 @@ pub fn Board.apply(edit self, text: Str, fast: Routine) -> Verdict fails scan.Pa
   verdict
 }
 
-fn Board.check_named(self, text: Str, named: [Span], overlay_nodes: [Node]) {
+fn Tree.check_named(self, text: Str, named: [Span], overlay_nodes: [Node]) {
   in_overlay = Set.of(overlay_nodes.map(node => node.path))
   for span in named {
     path = span.within(text)
@@ -109,7 +109,7 @@ fn Board.check_named(self, text: Str, named: [Span], overlay_nodes: [Node]) {
   }
 }
 
-fn Board.merge_node(edit self, path: Str, overlay_text: Str, had_handle: Bool) {
+fn Tree.merge_node(edit self, path: Str, overlay_text: Str, had_handle: Bool) {
   var incoming = properties.of_node(overlay_text)
   if had_handle {
     incoming.retain(property => not listing.is_handle_name(property.name))
@@ -120,7 +120,7 @@ fn Board.merge_node(edit self, path: Str, overlay_text: Str, had_handle: Bool) {
   node_text = properties.set_all(node_text, incoming)
 }
 
-fn Board.add_handle_line(edit self, path: Str) {
+fn Tree.add_handle_line(edit self, path: Str) {
   line = "  phandle = {@registry.handles[path]}\n"
   @nodes[path] = properties.set_all(@nodes[path], [Property { name: "phandle", line }])
 }
@@ -139,7 +139,7 @@ fn owners_in(found: Listing, nodes: [Node]) -> Owners {
 // A handle to write in place of what's in the span.
 data Replacement { span: Span, handle: Handle }
 
-fn Board.new_numbers(self, text: Str, overlay: Listing, owners: Owners) -> List<Replacement> {
+fn Tree.new_numbers(self, text: Str, overlay: Listing, owners: Owners) -> List<Replacement> {
   // Each handle and fixup is replaced by its own node's handle, unless it's that already, and so is
   // each path. Nothing else is replaced.
   spec numbers = overlay.cells.numbers
@@ -186,7 +186,7 @@ fn Board.new_numbers(self, text: Str, overlay: Listing, owners: Owners) -> List<
 }
 
 // Whether `handle` belongs to the node that has `number` in the overlay.
-spec fn Board.is_handle_of_owner(self, owners: Owners, number: u32, handle: u32) -> Bool {
+spec fn Tree.is_handle_of_owner(self, owners: Owners, number: u32, handle: u32) -> Bool {
   Handle.of(number) is some(own)
     and owners.get(own) is some(path)
     and @registry.handles.get(path) is some(found)
@@ -194,7 +194,7 @@ spec fn Board.is_handle_of_owner(self, owners: Owners, number: u32, handle: u32)
 }
 
 // Whether `handle` belongs to the node whose path is in the span.
-spec fn Board.is_handle_of_named(self, text: Str, span: Span, handle: u32) -> Bool {
+spec fn Tree.is_handle_of_named(self, text: Str, span: Span, handle: u32) -> Bool {
   text.slice(span.start, span.end) is some(path)
     and @registry.handles.get(path) is some(found)
     and found == handle

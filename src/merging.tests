@@ -3,18 +3,18 @@ import ./plain
 import ./small_boards
 
 // Returns none if an overlay is rejected.
-fn board_after(base: Str, overlays: [Text]) -> Board? {
-  var board = Board(base)
+fn tree_after(base: Str, overlays: [Text]) -> Tree? {
+  var tree = Tree(base)
   for overlay in overlays {
-    verdict = board.apply(overlay, section.remap)
+    verdict = tree.apply(overlay, section.remap)
     if not verdict.routines_agree { panic("the routines should agree") }
     if not verdict.fits { return none }
   }
 
-  board
+  tree
 }
 
-fn merged(base: Str, overlays: [Text]) -> Text? { (try board_after(base, overlays)).text() }
+fn merged(base: Str, overlays: [Text]) -> Text? { (try tree_after(base, overlays)).text() }
 
 test "a new node goes at the very end, without the overlay's comments and empty lines" {
   expect merged("// 1\n/a\n\n// 2\n", ["// 3\n /b // 4\n\n  x // 5\n  // 6\n/a // 7\n  y\n"])
@@ -216,8 +216,8 @@ test "a damaged overlay is refused, or else gives a listing that can be a base" 
 
 // Returns none if no node is left.
 fn trimmed(base: Str, overlays: [Text] = []) -> Text? {
-  board = board_after(base, overlays) else panic("the overlays should fit")
-  board.without_disabled()?.text
+  tree = tree_after(base, overlays) else panic("the overlays should fit")
+  tree.without_disabled()?.text
 }
 
 const off = "  status = \"disabled\"\n"
