@@ -1,15 +1,16 @@
-// The command line: reads the files, prints the results and chooses the exit code.
+// The command line, and the order in which each command does its steps.
 import cli
 import io
 import scan
 import system
 import ./benchmark
 import ./cells { max_handle }
+import ./failure { Failure, malformed, unreadable }
 import ./generator { NodeCount }
-import ./listing
+import ./input { read_listing, read_text }
 import ./merging { Tree }
+import ./output { check_not_output, print, warn }
 import ./section { Routine }
-import ./source { Source }
 import ./survey { Survey }
 
 // No file is ever written, so the base's handles can't change.
@@ -18,13 +19,13 @@ claim never uses files except [files.read]
 // Nor is anything printed until each file that was read has been found not to be the output.
 claim before io.with_stdout(_) {
   every io.read(path) returned _ {
-    any size_if_output(asked) returned size { asked == path and size is none }
+    any output.size_if_output(asked) returned size { asked == path and size is none }
   }
 }
 
 claim before io.with_stdout(_) {
   every io.open(path) returned _ {
-    any size_if_output(asked) returned size { asked == path and size is none }
+    any output.size_if_output(asked) returned size { asked == path and size is none }
   }
 }
 
@@ -58,120 +59,6 @@ ApplyOptions is cli.Cli
 BenchOptions is cli.Cli
 
 const default_node_counts: List<NodeCount> = [1000, 5000, 20_000]
-
-table Problem  | exit_code: u8 {
-  rejected     | 1
-  bad_input    | 2
-  lost_output  | 3
-  disagreement | 4
-}
-
-data Failure { problem: Problem, message: Text }
-
-// A file of up to this size is held in memory, since reading it twice would save little.
-const small_file_size = 1 << 20
-
-fn read_listing(file: cli.File) -> Survey {
-  // A listing is only accepted if a node's line was read from it.
-  claim if succeeds {
-    any Source.read(source, _, text) returned _ {
-      result.is_from(source) and listing.has_node_line(text)
-    }
-  }
-
-  check_not_emptied(file)
-  seed = Random.bytes(8).load_le64(0)
-
-  // If a large file is unreadable, malformed or changing, reading it whole will say so, or succeed.
-  in_place = read_large_listing(file.path(), seed) catch _ { none }
-  if take in_place is some(found) { return found }
-  read_whole_listing(file, seed) catch io.Error(e) { fail unreadable(e) }
-}
-
-// Returns none unless this is a large file that's certainly valid, and can be read a second time.
-fn read_large_listing(path: Path, seed: u64) -> Survey? {
-  stat = try io.stat(path)
-  if stat.kind is not :file or stat.size <= small_file_size { return none }
-
-  found = try survey.read(:file(io.open(path), stat), seed)
-  if found.may_repeat_a_node { none } else { found }
-}
-
-fn read_whole_listing(file: cli.File, seed: u64) -> Survey {
-  bytes = io.read(file.path())
-  text = Frozen.of(listing.decode(bytes) catch e { fail malformed(file, e) })
-  found = survey.read(:memory(text), seed)
-
-  // Only the plain reader can say which mistake comes first, and where it is.
-  if found?.may_repeat_a_node else true {
-    _ = listing.read(text.value) catch e { fail malformed(file, e) }
-  }
-
-  found else panic("the fast reader should accept whatever the plain one does")
-}
-
-// Returns none unless this is a regular file, and the output is going to it.
-fn size_if_output(path: Path) -> Int? {
-  // A question that the system couldn't answer is never taken for a no.
-  claim if succeeds { io.is_same_file never failed and io.stat never failed }
-
-  stat = try io.stat(path)
-  if stat.kind is :file and io.is_same_file(path, "/dev/stdout") { stat.size } else { none }
-}
-
-fn check_not_emptied(file: cli.File) {
-  // An empty listing is refused anyway, so this only chooses the message.
-  size = size_if_output(file.path()) catch _ { return }
-  if size == 0 {
-    fail Failure {
-      problem: :bad_input,
-      message: "{file.text()} is empty, and the output is going to it. "
-        + "A shell's > empties a file before it can be read",
-    }
-  }
-}
-
-fn check_not_output(file: cli.File) {
-  claim if fails {
-    size_if_output failed _ or any size_if_output(_) returned size { size is not none }
-  }
-
-  size = size_if_output(file.path()) catch e {
-    fail Failure {
-      problem: :lost_output,
-      message: "nothing is printed, since the output may be going to {file.text()}: {e}",
-    }
-  }
-
-  if size is not none {
-    fail Failure {
-      problem: :lost_output,
-      message: "{file.text()} is unchanged, since it's one of the listings. Send the output to "
-        + "another file",
-    }
-  }
-}
-
-fn malformed(file: cli.File, mistake: scan.ParseError) -> Failure {
-  Failure {
-    problem: :bad_input,
-    message: "{file.text()}:{mistake.line}:{mistake.column}: {mistake.message}",
-  }
-}
-
-fn unreadable(error: io.Error) -> Failure { Failure { problem: :bad_input, message: "{error}" } }
-
-fn print(text: [u8]) {
-  io.with_stdout(add => add(text)) catch e {
-    fail Failure { problem: :lost_output, message: "the output is incomplete: {e}" }
-  }
-}
-
-// There may be millions, so they're written all at once.
-fn warn(warnings: [Text]) {
-  if warnings.is_empty() { return }
-  io.print_error(warnings.map(warning => "phandles: {warning}").join("\n"))
-}
 
 fn renumber(base_file: cli.File, overlay_file: cli.File, fast: Routine) {
   // It only prints the overlay that was read, shifted by the highest handle of the base that was.
@@ -255,11 +142,6 @@ fn apply(base_file: cli.File, overlay_files: [cli.File], options: ApplyOptions, 
   }
 
   if not routines_agree { fail disagreement("the output is the plain walk's") }
-}
-
-fn read_text(file: cli.File) -> Text {
-  check_not_emptied(file)
-  listing.decode(io.read(file.path()) catch e { fail unreadable(e) })
 }
 
 fn bench(options: BenchOptions, fast: Routine) {

@@ -1,0 +1,58 @@
+// Prints results and warnings, and keeps the output out of the listings' own files.
+import cli
+import io
+import ./failure { Failure }
+
+pub fn print(text: [u8]) {
+  io.with_stdout(add => add(text)) catch e {
+    fail Failure { problem: :lost_output, message: "the output is incomplete: {e}" }
+  }
+}
+
+// There may be millions, so they're written all at once.
+pub fn warn(warnings: [Text]) {
+  if warnings.is_empty() { return }
+  io.print_error(warnings.map(warning => "phandles: {warning}").join("\n"))
+}
+
+// Returns none unless this is a regular file, and the output is going to it.
+fn size_if_output(path: Path) -> Int? {
+  // A question that the system couldn't answer is never taken for a no.
+  claim if succeeds { io.is_same_file never failed and io.stat never failed }
+
+  stat = try io.stat(path)
+  if stat.kind is :file and io.is_same_file(path, "/dev/stdout") { stat.size } else { none }
+}
+
+pub fn check_not_emptied(file: cli.File) {
+  // An empty listing is refused anyway, so this only chooses the message.
+  size = size_if_output(file.path()) catch _ { return }
+  if size == 0 {
+    fail Failure {
+      problem: :bad_input,
+      message: "{file.text()} is empty, and the output is going to it. "
+        + "A shell's > empties a file before it can be read",
+    }
+  }
+}
+
+pub fn check_not_output(file: cli.File) {
+  claim if fails {
+    size_if_output failed _ or any size_if_output(_) returned size { size is not none }
+  }
+
+  size = size_if_output(file.path()) catch e {
+    fail Failure {
+      problem: :lost_output,
+      message: "nothing is printed, since the output may be going to {file.text()}: {e}",
+    }
+  }
+
+  if size is not none {
+    fail Failure {
+      problem: :lost_output,
+      message: "{file.text()} is unchanged, since it's one of the listings. Send the output to "
+        + "another file",
+    }
+  }
+}
