@@ -19,13 +19,13 @@ claim never uses files except [files.read]
 // Nor is anything printed until each file that was read has been found not to be the output.
 claim before io.with_stdout(_) {
   every io.read(path) returned _ {
-    any output.size_if_output(asked) returned size { asked == path and size is none }
+    any output.is_output(asked) returned false { asked == path }
   }
 }
 
 claim before io.with_stdout(_) {
   every io.open(path) returned _ {
-    any output.size_if_output(asked) returned size { asked == path and size is none }
+    any output.is_output(asked) returned false { asked == path }
   }
 }
 
