@@ -4,8 +4,7 @@ import io
 import scan
 import system
 import ./benchmark
-import ./cells { max_handle }
-import ./failure { Failure, malformed, unreadable }
+import ./failure { Failure, disagreement, malformed, unreadable }
 import ./generator { NodeCount }
 import ./input { read_listing, read_text }
 import ./merging { Tree }
@@ -91,23 +90,19 @@ fn renumber(base_file: cli.File, overlay_file: cli.File, fast: Routine) {
 
   base_highest = read_listing(base_file).highest_handle
   overlay = read_listing(overlay_file)
-  rejection = why_rejected(base_highest, overlay.highest_handle)
+  overlay_highest = overlay.highest_handle
 
   outcome = overlay.renumber(base_highest, fast)
-  if outcome.overlay is some(moved) {
+  ending: Ending = if outcome.overlay is some(moved) {
     check_not_output(base_file)
     check_not_output(overlay_file)
     moved.print(text => print(text)) catch io.Error(e) { fail unreadable(e) }
-    if not outcome.routines_agree { fail disagreement("the output is the plain walk's") }
+    :printed
   } else {
-    if not outcome.routines_agree { fail disagreement(rejection) }
-    fail Failure { problem: :rejected, message: rejection }
+    :refused(failure.shifted_too_far(overlay_highest, base_highest))
   }
-}
 
-fn why_rejected(base_highest: Int, handle: Int) -> Text {
-  "the overlay is rejected: its handle 0x{handle.hex(1)} plus the base's highest, "
-    + "0x{base_highest.hex(1)}, is above the largest valid handle, 0x{max_handle.hex(1)}"
+  conclude(ending, outcome.routines_agree)
 }
 
 fn apply(base_file: cli.File, overlay_files: [cli.File], options: ApplyOptions, fast: Routine) {
@@ -117,31 +112,47 @@ fn apply(base_file: cli.File, overlay_files: [cli.File], options: ApplyOptions, 
   var routines_agree = true
   for file in overlay_files {
     verdict = tree.apply(read_text(file), fast) catch scan.ParseError(e) { fail malformed(file, e) }
-
     routines_agree = routines_agree and verdict.routines_agree
     if not verdict.fits {
-      rejection = "the overlay is rejected: {file.text()} would put a handle in the tree that's "
-        + "above the largest valid handle, 0x{max_handle.hex(1)}"
-      if not routines_agree { fail disagreement(rejection) }
-      fail Failure { problem: :rejected, message: rejection }
+      return conclude(:refused(failure.does_not_fit(file)), routines_agree)
     }
 
     check_not_output(file)
   }
 
-  if not options.omit_disabled {
-    print(tree.text())
-  } else if tree.without_disabled() is some(trimmed) {
+  conclude(print_tree(tree, options), routines_agree)
+}
+
+fn print_tree(tree: Tree, options: ApplyOptions) -> Ending {
+  if options.omit_disabled {
+    trimmed = tree.without_disabled() else return :refused(failure.no_nodes_left())
+
     // These come first, since a reader that stops early, as `head` does, ends the program.
     warn(trimmed.warnings)
     print(trimmed.text)
   } else {
-    emptied = "no nodes are left without the disabled ones"
-    if not routines_agree { fail disagreement(emptied) }
-    fail Failure { problem: :bad_input, message: emptied }
+    print(tree.text())
   }
 
-  if not routines_agree { fail disagreement("the output is the plain walk's") }
+  :printed
+}
+
+// What `renumber` or `apply` has done with the walk's numbers.
+type Ending = printed | refused(Failure)
+
+// If the routines disagreed, that's reported in place of the ending, whichever it is. A command
+// that fails on one of its files never gets this far, so that failure stands.
+fn conclude(ending: Ending, routines_agree: Bool) {
+  claim succeeds == (routines_agree and ending is :printed)
+
+  if not routines_agree {
+    fail disagreement(match ending {
+      :printed => "the output is the plain walk's"
+      :refused(reason) => reason.message
+    })
+  }
+
+  if ending is :refused(reason) { fail reason }
 }
 
 fn bench(options: BenchOptions, fast: Routine) {
@@ -153,13 +164,6 @@ fn bench(options: BenchOptions, fast: Routine) {
 
     if at > 0 { print("\n") }
     print(report)
-  }
-}
-
-fn disagreement(consequence: Str) -> Failure {
-  Failure {
-    problem: :disagreement,
-    message: "the routines disagree, so the table-driven one is refused, and {consequence}",
   }
 }
 
