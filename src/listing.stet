@@ -14,8 +14,6 @@ pub const blanks = ascii_set(" \t\r")
 const word_ends = ascii_set(" \t\r\n")
 const comment_stops = ascii_set("\r\n")
 const string_stops = ascii_set("\"\\\n")
-const fixup_search_stops = ascii_set("&\"/")
-const value_search_stops = ascii_set("=/")
 pub const name_chars = ascii_set_where(c => c.is_letter() or c.is_digit() or ",._+-@#?".has(c))
 
 // Where a cell's number is in the text, without its `&`.
@@ -62,45 +60,6 @@ pub fn read(text: Str, may_name_nodes: Bool = false) -> Listing fails scan.Parse
   }
 
   Listing { cells: checked, spans, named }
-}
-
-// The handles that the fixups point at, in some whole lines of a listing that `read` has accepted.
-// A handle that a node gives again isn't among them.
-pub fn fixups(lines: Str) -> List<u32> {
-  var reader = Reader { input: scan.new(lines), may_name_nodes: false }
-  {
-    while not reader.input.is_at_end() { reader.read_toward_fixup() }
-  } catch _ {
-    panic("these lines should have been accepted")
-  }
-
-  take reader.cells
-}
-
-// A string is as it's written between its quotes, with any backslashes.
-pub type PlainValue = number(u32) | string(Str)
-
-// The values that have no `&`, in some whole lines of a listing that `read` has accepted. A node's
-// own handle is among them.
-pub fn plain_values(lines: Str) -> List<PlainValue> {
-  var reader = Reader { input: scan.new(lines), may_name_nodes: false }, values = List<PlainValue>()
-  {
-    while reader.skip_to_values() {
-      while reader.has_more_on_line() {
-        start = reader.input.offset()
-        if reader.input.eat("\"") {
-          reader.skip_string()
-          values.push(:string(lines[start + 1..reader.input.offset() - 1]))
-        } else if parse_cell(reader.input.eat_until_one_of(word_ends)) is some(number) {
-          values.push(:number(number))  // The only other kind of word is a fixup.
-        }
-      }
-    }
-  } catch _ {
-    panic("these lines should have been accepted")
-  }
-
-  values
 }
 
 type Reader {
@@ -202,29 +161,6 @@ fn Reader.read_property(edit self) {
       _ = @read_cell(:fixup)
     }
   }
-}
-
-// Reads past the next fixup, or else past the next thing in which an `&` wouldn't start one.
-fn Reader.read_toward_fixup(edit self) {
-  _ = @input.eat_until_one_of(fixup_search_stops)
-  if @input.eat("&") {
-    _ = @read_cell(:fixup)
-  } else if @input.eat("\"") {
-    @skip_string()
-  } else {
-    _ = @input.eat_until('\n')  // This is a comment, or a node's line.
-  }
-}
-
-// Skips past the next property's `=`, and returns false if there's none.
-fn Reader.skip_to_values(edit self) -> Bool {
-  while not @input.is_at_end() {
-    _ = @input.eat_until_one_of(value_search_stops)
-    if @input.eat("=") { return true }
-    _ = @input.eat_until('\n')  // This is a comment, or a node's line.
-  }
-
-  false
 }
 
 // A node may give its handle again, as older trees do under both names. The repeat is kept as a

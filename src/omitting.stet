@@ -2,9 +2,9 @@
 import graph { Graph }
 import parallel
 import ./hierarchy { lies_below }
-import ./listing
 import ./properties
 import ./registry { Registry }
+import ./values
 
 // Each node's text by its path, in order.
 type Nodes = Map<Text, Text>
@@ -19,7 +19,7 @@ pub fn choose(nodes: Nodes, registry: Registry) -> List<Bool> {
   // No node is left out whose handle a printed one refers to.
   claim every at, is_printed in result {
     if is_printed {
-      every handle in listing.fixups(nodes.value_at(at)) {
+      every handle in values.fixups(nodes.value_at(at)) {
         every other in 0..nodes.size {
           if has_handle(nodes, registry, other, handle) { result[other] }
         }
@@ -75,7 +75,7 @@ fn find_off(nodes: Nodes, links: [hierarchy.Link]) -> List<Bool> {
 fn references(nodes: Nodes, registry: Registry, is_off: [Bool]) -> List<(Int, Int)> {
   require is_off.size == nodes.size
   claim every at in 0..nodes.size {
-    every handle in listing.fixups(nodes.value_at(at)) {
+    every handle in values.fixups(nodes.value_at(at)) {
       every other in 0..nodes.size {
         if is_off[other] and has_handle(nodes, registry, other, handle) { result.has((at, other)) }
       }
@@ -84,7 +84,7 @@ fn references(nodes: Nodes, registry: Registry, is_off: [Bool]) -> List<(Int, In
 
   owners = owners_among(nodes, registry, is_off)
   referents = parallel.filled_by(nodes.size, at => {
-    listing.fixups(nodes.value_at(at)).filter_map(handle => owners.get(handle))
+    values.fixups(nodes.value_at(at)).filter_map(handle => owners.get(handle))
   })
 
   var pairs = List<(Int, Int)>()
@@ -166,7 +166,7 @@ pub fn find_mentions(nodes: Nodes, registry: Registry, is_printed: [Bool]) -> Li
   // No mention is missed, of any node that's left out and in any that's printed.
   claim every at in 0..nodes.size {
     if is_printed[at] {
-      every value in listing.plain_values(nodes.value_at(at)) {
+      every value in values.plain(nodes.value_at(at)) {
         every other in 0..nodes.size {
           is_printed[other] or match value {
             :number(number) => if has_handle(nodes, registry, other, number) {
@@ -185,7 +185,7 @@ pub fn find_mentions(nodes: Nodes, registry: Registry, is_printed: [Bool]) -> Li
   owners = owners_among(nodes, registry, is_left_out)
   found = parallel.filled_by(nodes.size, at => {
     if is_left_out[at] { return [] }
-    listing.plain_values(nodes.value_at(at)).filter_map(value => match value {
+    values.plain(nodes.value_at(at)).filter_map(value => match value {
       :number(number) => owners.get(number).map(other => Mention.number(other))
       :string(text) => find_named(nodes, is_left_out, text).map(other => Mention.path(other))
     })

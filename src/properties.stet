@@ -1,6 +1,6 @@
 // Reads and sets properties in one node's text, and leaves its other lines as they are.
-import ./listing { blanks }
 import ./outline
+import ./values
 
 // The line has its indentation, its comment and its ending.
 pub data Property { name: Str, line: Str }
@@ -61,8 +61,6 @@ pub fn is_disabled(node_text: Str) -> Bool {
 }
 
 fn says_disabled(status_line: Str) -> Bool {
-  after_name = status_line.trim_start_chars(blanks).trim_prefix("status").trim_start_chars(blanks)
-  value = after_name.strip_prefix("=") else return false
-  after_value = value.trim_start_chars(blanks).strip_prefix(`"disabled"`) else return false
-  after_value.is_blank() or after_value.trim_start_chars(blanks).starts_with("//")
+  var found = values.written(status_line)
+  found.next() == `"disabled"` and found.next() is none
 }
