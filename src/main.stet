@@ -8,6 +8,7 @@ import ./failure { Failure, disagreement, malformed, unreadable }
 import ./generator { NodeCount }
 import ./input { read_listing, read_text }
 import ./merging { Tree }
+import ./omitting
 import ./output { check_not_output, print, warn }
 import ./section { Routine }
 import ./survey { Survey }
@@ -125,7 +126,7 @@ fn apply(base_file: cli.File, overlay_files: [cli.File], options: ApplyOptions, 
 
 fn print_tree(tree: Tree, options: ApplyOptions) -> Ending {
   if options.omit_disabled {
-    trimmed = tree.without_disabled() else return :refused(failure.no_nodes_left())
+    trimmed = omitting.without_disabled(tree) else return :refused(failure.no_nodes_left())
 
     // These come first, since a reader that stops early, as `head` does, ends the program.
     warn(trimmed.warnings)

@@ -1,17 +1,19 @@
 // Merges overlays into a tree, which starts as the base and is kept as text.
 import scan
 import ./listing { Listing, Span }
-import ./omitting
 import ./outline { Node }
 import ./properties { Property }
 import ./registry { Handle, Owners, Registry }
 import ./renumbering { Verdict }
 import ./section { Routine }
 
+// Each node's text by its path, in order.
+pub type Nodes = Map<Text, Text>
+
 pub type Tree {
-  preamble: Text,          // the lines before the first node
-  nodes: Map<Text, Text>,  // each one's text by its path, in order
-  registry: Registry,
+  pub readonly preamble: Text,  // the lines before the first node
+  pub readonly nodes: Nodes,
+  pub readonly registry: Registry,
 }
 
 pub fn Tree.new(text: Str) -> Tree fails scan.ParseError {
@@ -28,39 +30,6 @@ pub fn Tree.text(self) -> Text {
   var text = @preamble
   for _, node_text in @nodes { text.add(node_text) }
   text
-}
-
-pub data Trimmed { text: Text, warnings: List<Text> }
-
-// Returns none if no node is left.
-pub fn Tree.without_disabled(self) -> Trimmed? {
-  is_printed = omitting.choose(@nodes, @registry)
-  if not is_printed.has(true) { return none }
-
-  var text = @preamble
-  for at in 0..@nodes.size {
-    node_text = @nodes.value_at(at)
-    start = if is_printed[at] { 0 } else { outline.end_of_properties(node_text) }
-    text.add(node_text[start..])
-  }
-
-  Trimmed { text, warnings: @warnings(is_printed) }
-}
-
-fn Tree.warnings(self, is_printed: [Bool]) -> List<Text> {
-  var warnings = List<Text>()
-  for at, mentions in omitting.find_mentions(@nodes, @registry, is_printed) {
-    path = @nodes.key_at(at)
-    if mentions.by_number {
-      warnings.push("left out {path}, but a printed node has the number {@registry.handles[path]}")
-    }
-
-    if mentions.by_path {
-      warnings.push("left out {path}, but a printed node has its path")
-    }
-  }
-
-  warnings
 }
 
 // Fails if the overlay has a mistake. If it doesn't fit, the tree is of no more use.
