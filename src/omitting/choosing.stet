@@ -1,19 +1,20 @@
 // Chooses which nodes are left out.
 part of omitting
 
-// Returns a flag for each node, which says whether it's printed.
-fn choose(nodes: Nodes, registry: Registry) -> List<Bool> {
+fn find_left_out(nodes: Nodes, registry: Registry) -> List<Bool> {
   claim result.size == nodes.size
 
   // A node is only left out if it's disabled, or below one that is.
-  claim every at, is_printed in result { is_printed or is_disabled_or_below(nodes, at) }
+  claim every at, is_left_out in result {
+    if is_left_out { is_disabled_or_below(nodes, at) }
+  }
 
   // No node is left out whose handle a printed one refers to.
-  claim every at, is_printed in result {
-    if is_printed {
+  claim every at, is_left_out in result {
+    if not is_left_out {
       every handle in values.fixups(nodes.value_at(at)) {
         every other in 0..nodes.size {
-          if has_handle(nodes, registry, other, handle) { result[other] }
+          if has_handle(nodes, registry, other, handle) { not result[other] }
         }
       }
     }
@@ -26,7 +27,7 @@ fn choose(nodes: Nodes, registry: Registry) -> List<Bool> {
   // parent too, which may be all that says that it's off.
   var needs = references(nodes, registry, is_off)
   for link in links { needs.push((link.child, link.parent)) }
-  on_or_needed(is_off, needs)
+  off_and_unneeded(is_off, needs)
 }
 
 spec fn is_disabled_or_below(nodes: Nodes, at: Int) -> Bool {
@@ -38,7 +39,6 @@ spec fn is_disabled_or_below(nodes: Nodes, at: Int) -> Bool {
   }
 }
 
-// A node is off if it's disabled, or below one that is.
 fn find_off(nodes: Nodes, links: [hierarchy.Link]) -> List<Bool> {
   proved require every link in links {
     link.child < nodes.size
@@ -70,9 +70,9 @@ fn references(nodes: Nodes, registry: Registry, is_off: [Bool]) -> List<(Int, In
     }
   }
 
-  owners = owners_among(nodes, registry, is_off)
+  off_by_handle = positions_by_handle(nodes, registry, is_off)
   referents = parallel.filled_by(nodes.size, at => {
-    values.fixups(nodes.value_at(at)).filter_map(handle => owners.get(handle))
+    values.fixups(nodes.value_at(at)).filter_map(handle => off_by_handle.get(handle))
   })
 
   var pairs = List<(Int, Int)>()
@@ -96,21 +96,21 @@ fn references(nodes: Nodes, registry: Registry, is_off: [Bool]) -> List<(Int, In
 }
 
 // In each of `needs`, the first node can't be printed without the second.
-fn on_or_needed(is_off: [Bool], needs: [(Int, Int)]) -> List<Bool> {
+fn off_and_unneeded(is_off: [Bool], needs: [(Int, Int)]) -> List<Bool> {
   claim result.size == is_off.size
-  claim every at, off in is_off { off or result[at] }
+  claim every at, off in is_off { off or not result[at] }
   claim every need in needs {
-    if result[need.0] { result[need.1] }
+    if not result[need.0] { not result[need.1] }
   }
 
   needed = Graph.from_edges(is_off.size, needs) else panic("memory should run out first")
-  var on = List<Int>(), is_printed = List.filled(is_off.size, false)
+  var on = List<Int>(), is_reached = List.filled(is_off.size, false)
   for at, off in is_off {
     invariant every i in 0..at { is_off[i] or on.has(i) }
 
     if not off { on.push(at) }
   }
 
-  _ = needed.mark_reached(edit is_printed, on, (_, _) => true)
-  is_printed
+  _ = needed.mark_reached(edit is_reached, on, (_, _) => true)
+  is_reached.map(reached => not reached)
 }

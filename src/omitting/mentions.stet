@@ -1,68 +1,55 @@
 // Warns of the plain numbers and strings that may point at a node that's left out.
 part of omitting
 
-fn warnings(tree: Tree, is_printed: [Bool]) -> List<Text> {
-  var warnings = List<Text>()
-  for at, mentions in find_mentions(tree.nodes, tree.registry, is_printed) {
-    path = tree.nodes.key_at(at)
-    if mentions.by_number {
-      warnings.push(
-        "left out {path}, but a printed node has the number {tree.registry.handles[path]}"
-      )
-    }
+// A printed node has the handle of the node in this position as a plain number, or its path as a
+// string.
+type Mention = number(Size) | path(Size)
 
-    if mentions.by_path {
-      warnings.push("left out {path}, but a printed node has its path")
+fn warnings(tree: Tree, is_left_out: [Bool]) -> List<Text> {
+  find_mentions(tree.nodes, tree.registry, is_left_out).map(mention => match mention {
+    :number(at) => {
+      path = tree.nodes.key_at(at)
+      "left out {path}, but a printed node has the number {tree.registry.handles[path]}"
     }
-  }
-
-  warnings
+    :path(at) => "left out {tree.nodes.key_at(at)}, but a printed node has its path"
+  })
 }
 
-// Whether some printed node has a node's handle as a plain number, and its path as a string.
-data Mentions { by_number: Bool = false, by_path: Bool = false }
-
-// Says how each node that's left out is mentioned.
-fn find_mentions(nodes: Nodes, registry: Registry, is_printed: [Bool]) -> List<Mentions> {
-  require is_printed.size == nodes.size
-  claim result.size == nodes.size
+fn find_mentions(nodes: Nodes, registry: Registry, is_left_out: [Bool]) -> List<Mention> {
+  require is_left_out.size == nodes.size
 
   // No mention is missed, of any node that's left out and in any that's printed.
   claim every at in 0..nodes.size {
-    if is_printed[at] {
+    if not is_left_out[at] {
       every value in values.plain(nodes.value_at(at)) {
         every other in 0..nodes.size {
-          is_printed[other] or match value {
+          not is_left_out[other] or match value {
             :number(number) => if has_handle(nodes, registry, other, number) {
-              result[other].by_number
+              result.has(:number(other))
             }
-            :string(text) => if is_path_of(text, nodes.key_at(other)) { result[other].by_path }
+            :string(text) => if is_path_of(text, nodes.key_at(other)) { result.has(:path(other)) }
           }
         }
       }
     }
   }
 
-  if not is_printed.has(false) { return List.filled(nodes.size, Mentions {}) }
+  if not is_left_out.has(true) { return [] }
 
-  is_left_out = is_printed.map(printed => not printed)
-  owners = owners_among(nodes, registry, is_left_out)
+  left_out_by_handle = positions_by_handle(nodes, registry, is_left_out)
   found = parallel.filled_by(nodes.size, at => {
     if is_left_out[at] { return [] }
     values.plain(nodes.value_at(at)).filter_map(value => match value {
-      :number(number) => owners.get(number).map(other => Mention.number(other))
-      :string(text) => find_named(nodes, is_left_out, text).map(other => Mention.path(other))
+      :number(number) => left_out_by_handle.get(number).map(other => Mention.number(other))
+      :string(text) => left_out_by_path(nodes, is_left_out, text).map(other => Mention.path(other))
     })
   })
 
-  by_target(found)
+  once_each_in_order(found)
 }
 
-// A value that may point at the node in this position.
-type Mention = number(Size) | path(Size)
-
-// Where the node that a string names is, if it's left out.
-fn find_named(nodes: Nodes, is_left_out: [Bool], text: Str) -> Size? {
+// The position of the node whose path a string has, if it's left out.
+fn left_out_by_path(nodes: Nodes, is_left_out: [Bool], text: Str) -> Size? {
   require is_left_out.size == nodes.size
   claim every at in 0..nodes.size {
     if is_left_out[at] and is_path_of(text, nodes.key_at(at)) { result == at }
@@ -72,30 +59,50 @@ fn find_named(nodes: Nodes, is_left_out: [Bool], text: Str) -> Size? {
   if is_left_out[at] { at } else { none }
 }
 
-// `found` has the mentions that each node makes.
-fn by_target(found: [List<Mention>]) -> List<Mentions> {
-  claim result.size == found.size
+// `found` has the mentions that each node makes. The result is in the order of the nodes that are
+// mentioned, with each one's number before its path.
+fn once_each_in_order(found: [List<Mention>]) -> List<Mention> {
   claim every made in found {
-    every mention in made { is_noted(result, mention) }
+    every mention in made { result.has(mention) }
   }
 
-  var mentions = List.filled(found.size, Mentions {})
-  for made in found {
-    for mention in made {
+  var by_number = List.filled(found.size, false), by_path = List.filled(found.size, false)
+  for n, made in found {
+    invariant every i in 0..n {
+      every done in found[i] { is_noted(by_number, by_path, done) }
+    }
+
+    for m, mention in made {
+      invariant every i in 0..n {
+        every done in found[i] { is_noted(by_number, by_path, done) }
+      }
+
+      invariant every k in 0..m { is_noted(by_number, by_path, made[k]) }
+
       match mention {
-        :number(other) => mentions[other].by_number = true
-        :path(other) => mentions[other].by_path = true
+        :number(at) => by_number[at] = true
+        :path(at) => by_path[at] = true
       }
     }
+  }
+
+  var mentions = List<Mention>()
+  for at in 0..found.size {
+    invariant every i in 0..at {
+      (not by_number[i] or mentions.has(:number(i))) and (not by_path[i] or mentions.has(:path(i)))
+    }
+
+    if by_number[at] { mentions.push(:number(at)) }
+    if by_path[at] { mentions.push(:path(at)) }
   }
 
   mentions
 }
 
-spec fn is_noted(mentions: [Mentions], mention: Mention) -> Bool {
+spec fn is_noted(by_number: [Bool], by_path: [Bool], mention: Mention) -> Bool {
   match mention {
-    :number(at) => at < mentions.size and mentions[at].by_number
-    :path(at) => at < mentions.size and mentions[at].by_path
+    :number(at) => by_number.get(at) == true
+    :path(at) => by_path.get(at) == true
   }
 }
 
