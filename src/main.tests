@@ -1,7 +1,8 @@
 // These tests run the real main on a simulated machine.
 import server/scenarios { CommandResult, read_file, run_command, start_command, write_file }
+import ./fixtures { off }
 import ./odd_listings
-import ./small_boards
+import ./small_boards { Stack }
 
 const sample_base: [u8] = embed "../samples/base.tree"
 const sample_overlay: [u8] = embed "../samples/overlay.tree"
@@ -542,8 +543,6 @@ test "apply leaves a disabled node out only with --omit-disabled" with scenarios
   })
 }
 
-const off = "  status = \"disabled\"\n"
-
 test "--omit-disabled keeps a node that's referred to, and what that one needs" with scenarios {
   kept = "/crystal\n{off}  phandle = 1\n/i2c\n{off}  clocks = &1\n/i2c/gpio\n"
   with_tool(() => {
@@ -606,12 +605,11 @@ test "each warning comes once, in the tree's order, with the number's first" wit
 }
 
 test "--omit-disabled gives just the warnings that a slow model does" (seed: u64) with scenarios {
-  stack = small_boards.with_statuses(seed, small_boards.stack(seed))
-  texts = stack.map(lines => small_boards.text_of(lines))
+  Stack { listings, texts } = small_boards.stack_with_statuses(seed)
   with_tool(() => {
-    var tree = stack[0]
-    for n in 1..stack.size {
-      tree = small_boards.merged(tree, stack[n]) else return
+    var tree = listings[0]
+    for n in 1..listings.size {
+      tree = small_boards.merged(tree, listings[n]) else return
       expect apply_texts(texts[0], texts[1..n + 1])
         == CommandResult { stdout: small_boards.text_of(tree) }
 

@@ -1,7 +1,7 @@
 import ./merges { handles_in, merged, trimmed, value_of }
 import ./odd_listings
 import ./plain
-import ./small_boards
+import ./small_boards { Stack }
 
 test "a new node goes at the very end, without the overlay's comments and empty lines" {
   expect merged("// 1\n/a\n\n// 2\n", ["// 3\n /b // 4\n\n  x // 5\n  // 6\n/a // 7\n  y\n"])
@@ -117,18 +117,13 @@ test "a node is named even by a line that's then replaced" {
   expect merged("/a\r\n", ["/b\nx = &/a\nx = 5\n"]) == "/a\r\n  phandle = 1\n/b\nx = 5\n"
 }
 
-fn texts_of_stack(seed: u64) -> List<Text> {
-  small_boards.stack(seed).map(lines => small_boards.text_of(lines))
-}
-
 test "merging matches a slow model, with or without each listing's last LF" (seed: u64) {
-  stack = small_boards.stack(seed)
-  var model = some(stack[0])
-  for overlay in stack[1..] {
+  Stack { listings, texts } = small_boards.stack(seed)
+  var model = some(listings[0])
+  for overlay in listings[1..] {
     if model is some(tree) { model = small_boards.merged(tree, overlay) }
   }
 
-  texts = texts_of_stack(seed)
   expected = model.map(tree => small_boards.text_of(tree))
   expect merged(texts[0], texts[1..]) == expected
 
@@ -138,7 +133,7 @@ test "merging matches a slow model, with or without each listing's last LF" (see
 }
 
 test "applying overlays at once is the same as applying them one at a time" (seed: u64) {
-  texts = texts_of_stack(seed)
+  texts = small_boards.stack(seed).texts
   var result = some(texts[0])
   for n in 1..texts.size {
     if result is some(text) { result = merged(text, texts[n..n + 1]) }
@@ -147,7 +142,7 @@ test "applying overlays at once is the same as applying them one at a time" (see
 }
 
 test "no handle changes or is shared, and each reference points at the node it meant" (seed: u64) {
-  texts = texts_of_stack(seed)
+  texts = small_boards.stack(seed).texts
   var earlier = handles_in(texts[0])
   for n in 1..texts.size {
     result = merged(texts[0], texts[1..n + 1]) else return

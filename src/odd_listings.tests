@@ -1,5 +1,6 @@
 // Makes up listings that use every part of the format, for comparing the fast code with the plain.
 import random
+import ./fixtures { pick }
 
 // Returns a listing that's valid if it has any nodes. Its handles are close together or far apart,
 // as the seed decides.
@@ -148,7 +149,5 @@ fn spelled(edit rng: random.Rng, number: Int) -> Text {
     else => number.zero_pad(width)
   }
 }
-
-fn pick(edit rng: random.Rng, choices: [Text]) -> Text { choices[rng.below(choices.size)] }
 
 fn pick_number(edit rng: random.Rng, choices: [Int]) -> Int { choices[rng.below(choices.size)] }

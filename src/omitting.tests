@@ -1,7 +1,6 @@
+import ./fixtures { off }
 import ./merges { handles_in, merged, trimmed }
-import ./small_boards
-
-const off = "  status = \"disabled\"\n"
+import ./small_boards { Stack }
 
 test "a node is left out with all that's below it, wherever that's listed" {
   base = "/soc/uart/early\n  status = \"okay\"\n/soc/uart\n{off}/soc/uart2\n  reg = 2\n"
@@ -65,11 +64,10 @@ test "a plain number, a string, a comment or a line that's been replaced keeps n
 }
 
 test "leaving out disabled nodes matches a slow model" (seed: u64) {
-  stack = small_boards.with_statuses(seed, small_boards.stack(seed))
-  texts = stack.map(lines => small_boards.text_of(lines))
-  var model = stack[0]
-  for n in 1..stack.size {
-    model = small_boards.merged(model, stack[n]) else return
+  Stack { listings, texts } = small_boards.stack_with_statuses(seed)
+  var model = listings[0]
+  for n in 1..listings.size {
+    model = small_boards.merged(model, listings[n]) else return
     expect trimmed(texts[0], texts[1..n + 1])
       == small_boards.without_disabled(model).map(lines => small_boards.text_of(lines))
   }
@@ -78,8 +76,7 @@ test "leaving out disabled nodes matches a slow model" (seed: u64) {
 test "leaving out nodes only takes out lines, breaks no reference and turns no node on" (
   seed: u64,
 ) {
-  stack = small_boards.with_statuses(seed, small_boards.stack(seed))
-  texts = stack.map(lines => small_boards.text_of(lines))
+  texts = small_boards.stack_with_statuses(seed).texts
   whole = merged(texts[0], texts[1..]) else return
   result = trimmed(texts[0], texts[1..]) else return
 

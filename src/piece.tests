@@ -1,10 +1,11 @@
+import ./fixtures { hash_seed }
 import ./cells { Cells, Flaw }
 import ./listing
 import ./odd_listings
 import ./plain
 
 fn read_piece(text: [u8], edit hashes: List<u64>) -> Piece? {
-  var reader = Reader(0x1234_5678_9abc_def1), padded = Padded.of(text)
+  var reader = Reader(hash_seed), padded = Padded.of(text)
   reader.read(edit padded, edit hashes)
 }
 

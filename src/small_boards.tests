@@ -1,6 +1,7 @@
 // Makes up small listings that share most of their paths, names and numbers, and merges them the
 // slow way, straight from the rules. It uses none of the real code.
 import random
+import ./fixtures { pick }
 
 type Kind = node(path: Text) | property(name: Text) | other
 
@@ -29,9 +30,17 @@ pub fn text_of(lines: [Line]) -> Text {
 
 const all_paths: List<Text> = ["/", "/a", "/a/b", "/ab", "/c@1"]
 
-// Returns a base and up to three overlays, which name only nodes that are listed by then. A line
-// with references has a comment that lists the paths that they mean, after "->".
-pub fn stack(seed: u64) -> List<List<Line>> {
+// A base and up to three overlays, as lines for the model and as texts for the real code.
+pub data Stack { listings: List<List<Line>>, texts: List<Text> }
+
+fn Stack.new(take listings: List<List<Line>>) -> Stack {
+  texts = listings.map(lines => text_of(lines))
+  Stack { listings, texts }
+}
+
+// The overlays name only nodes that are listed by then. A line with references has a comment that
+// lists the paths that they mean, after "->".
+pub fn stack(seed: u64) -> Stack {
   var rng = random.new(seed), listings = List<List<Line>>(), listed = List<Text>()
   for n in 0..2 + rng.below(3) {
     var paths = all_paths
@@ -42,7 +51,7 @@ pub fn stack(seed: u64) -> List<List<Line>> {
     listed.extend(paths)
   }
 
-  listings
+  Stack(listings)
 }
 
 fn listing(edit rng: random.Rng, paths: [Text], nameable: [Text]) -> List<Line> {
@@ -72,10 +81,10 @@ fn listing(edit rng: random.Rng, paths: [Text], nameable: [Text]) -> List<Line> 
   lines
 }
 
-// Gives about half of the nodes a `status` line or two.
-pub fn with_statuses(seed: u64, listings: [List<Line>]) -> List<List<Line>> {
+// The same stack, with a `status` line or two in about half of its nodes.
+pub fn stack_with_statuses(seed: u64) -> Stack {
   var rng = random.new(~seed)
-  listings.map(lines => {
+  listings = stack(seed).listings.map(lines => {
     var new_lines = List<Line>()
     for old_line in lines {
       new_lines.push(old_line)
@@ -85,6 +94,8 @@ pub fn with_statuses(seed: u64, listings: [List<Line>]) -> List<List<Line>> {
 
     new_lines
   })
+
+  Stack(listings)
 }
 
 const disabled = Part.words(`"disabled"`)
@@ -161,8 +172,6 @@ fn spelling_of(edit rng: random.Rng, number: Int) -> Text {
   ]
   pick(edit rng, spellings)
 }
-
-fn pick(edit rng: random.Rng, choices: [Text]) -> Text { choices[rng.below(choices.size)] }
 
 // Returns none if the overlay is rejected.
 pub fn merged(base: [Line], overlay: [Line]) -> List<Line>? {

@@ -2,6 +2,7 @@ import file_details
 import io
 import sim
 import system { FakeDisk }
+import ./fixtures { hash_seed }
 import ./odd_listings
 import ./plain
 
@@ -24,9 +25,9 @@ fn plainly_renumbered(text: Str, shift: u32) -> Text? {
 
 fn expect_same_as_plain(text: Str, seed: u64, shift: u32, piece_size: u8) {
   // A generated seed is often 0.
-  hash_seed = seed *% 0x2545_f491_4f6c_dd1d +% 0x1234_5678_9abc_def1
+  mixed_seed = seed *% 0x2545_f491_4f6c_dd1d +% hash_seed
   for each_shift in [0, shift] {
-    expect renumbered(text, each_shift, hash_seed, 40 + 2 * Int(piece_size))
+    expect renumbered(text, each_shift, mixed_seed, 40 + 2 * Int(piece_size))
       == plainly_renumbered(text, each_shift)
   }
 }
@@ -52,16 +53,16 @@ test "a damaged listing is refused exactly when the plain reader refuses it" (
 test "a mistake is found when its two halves are in different batches" {
   var text = ""
   for n in 1..=200 { text.add("/n{n}\nphandle = {n}\nlink = &{201 - n}\n") }
-  expect renumbered(text, 0, 0x1234_5678_9abc_def1, 64) == text
+  expect renumbered(text, 0, hash_seed, 64) == text
 
   ending = each("/n1", "/last\nphandle = 1", "/last\nlink = &201")
-  expect renumbered(text + ending, 0, 0x1234_5678_9abc_def1, 64) is none
+  expect renumbered(text + ending, 0, hash_seed, 64) is none
 }
 
 test "one piece is enough for the routines to disagree, and the walk's numbers are then used" {
   var text = ""
   for n in 1..=50 { text.add("/n{n}\nphandle = {n}\n") }
-  overlay = read(:memory(Frozen.of(text)), 0x1234_5678_9abc_def1, 64) else panic("it's valid")
+  overlay = read(:memory(Frozen.of(text)), hash_seed, 64) else panic("it's valid")
 
   skipped = u32(each(1, 25, 50))
   outcome = overlay.renumber(7, (take part, shift) => {
@@ -86,7 +87,7 @@ fn change_unseen(path: Path, text: [u8]) {
 fn read_file(path: Path) -> Survey? {
   file = io.open(path)
   stat = file.stat()
-  read(:file(file, stat), 0x1234_5678_9abc_def1, 13)
+  read(:file(file, stat), hash_seed, 13)
 }
 
 port Output {
