@@ -3,10 +3,11 @@ import server/scenarios { CommandResult, read_file, run_command, start_command, 
 import ./fixtures { off }
 import ./odd_listings
 import ./small_boards { Stack }
-
-const sample_base: [u8] = embed "../samples/base.tree"
-const sample_overlay: [u8] = embed "../samples/overlay.tree"
-const sample_modem: [u8] = embed "../samples/modem.tree"
+import ./commands/helpers {
+  apply_texts, clock_overlay, failure, gpio_base, no_nodes, omit, refusal, rejection_of,
+  renumber_texts, sample_base, sample_modem, sample_overlay,
+}
+import ./commands/simple_model
 
 const sample_renumbered = """
   /soc/oscillator
@@ -24,8 +25,6 @@ const sample_renumbered = """
 const sample_rejection = "the overlay is rejected: its handle 0x2 plus the base's highest, "
   + "0xfffffffd, is above the largest valid handle, 0xfffffffe"
 
-const refusal = "the routines disagree, so the table-driven one is refused"
-
 fn with_tool(scene: fn()) { with_program(main, scene) }
 
 fn with_program(program: concurrent fn() -> u8, scene: fn()) {
@@ -35,10 +34,6 @@ fn with_program(program: concurrent fn() -> u8, scene: fn()) {
 
 // The tool, with a fast routine that never moves anything.
 fn main_with_idle_remap() -> u8 { run((take overlay, _) => overlay) }
-
-fn failure(exit_code: u8, message: Str) -> CommandResult {
-  CommandResult { exit_code, stderr: "phandles: {message}\n" }
-}
 
 test "renumber prints the new overlay, and changes neither file" with scenarios {
   with_tool(() => {
@@ -87,17 +82,6 @@ test "a listing that repeats a node, or isn't UTF-8, is refused" with scenarios 
     expect outcome.exit_code == 2 and outcome.stderr.contains("UTF-8")
   })
 }
-
-fn no_nodes(name: Str) -> CommandResult { failure(2, "{name}:1:1: this listing has no nodes") }
-
-fn renumber_texts(base: Str, overlay: Str) -> CommandResult {
-  write_file("base", base)
-  write_file("overlay", overlay)
-  run_command("renumber base overlay")
-}
-
-const gpio_base = "/\n/soc/gpio@9000\n  phandle = 7\n"
-const clock_overlay = "/soc/oscillator\n  phandle = 1\n/soc/uart@a000\n  clocks = &1\n"
 
 test "a base with no nodes is refused, and is named even if the overlay has none" with scenarios {
   with_tool(() => {
@@ -284,60 +268,24 @@ test "whatever is wrong with a listing, the message names a place in it" (
   })
 }
 
-// A node for the model below. Its handle comes from its position, so that no two are the same.
-data ModelNode { has_handle: Bool, number: u32, target: u8 }
-
-// Writes the nodes as a listing in which the first one has the highest handle, if it has any.
-fn model_listing(nodes: [ModelNode], shift: Int) -> Text {
-  var handles = List<Int>(), text = ""
-  for at, node in nodes {
-    if node.has_handle { handles.push(nodes.size - at) }
-  }
-
-  for at, node in nodes {
-    text.add("/n{at}\n  reg = {node.number}\n")
-    if node.has_handle { text.add("  phandle = {nodes.size - at + shift}\n") }
-    if handles.size > 0 {
-      text.add("  link = &{handles[node.target % handles.size] + shift} 1\n")
-    }
-  }
-
-  text
-}
-
-test "renumber matches a simple model" (nodes: List<ModelNode>, distance: u8, is_near_limit: Bool)
-    with scenarios {
+test "renumber matches a simple model" (
+  nodes: List<simple_model.Node>,
+  distance: u8,
+  is_near_limit: Bool,
+) with scenarios {
   base_highest = if is_near_limit { 0xffff_fffe - Int(distance) } else { Int(distance) }
-  fits = nodes
-      .find_where(node => node.has_handle)
-      .map(first => nodes.size - first + base_highest <= 0xffff_fffe)
-    else true
-
   with_tool(() => {
     write_file("base", if base_highest == 0 { "/" } else { "/\nphandle = {base_highest}" })
-    write_file("overlay", model_listing(nodes, 0))
+    write_file("overlay", simple_model.listing(nodes, 0))
     outcome = run_command("renumber base overlay")
     if nodes.is_empty() {
       expect outcome == no_nodes("overlay")
-    } else if fits {
-      expect outcome == CommandResult { stdout: model_listing(nodes, base_highest) }
+    } else if simple_model.fits(nodes, base_highest) {
+      expect outcome == CommandResult { stdout: simple_model.listing(nodes, base_highest) }
     } else {
       expect outcome.exit_code == 1 and outcome.stdout == ""
     }
   })
-}
-
-// The overlays are named first, second and third.
-fn apply_texts(base: Str, overlays: [Text], command: Str = "apply") -> CommandResult {
-  names = ["first", "second", "third"][..overlays.size]
-  write_file("base", base)
-  for n, name in names { write_file("./{name}", overlays[n]) }
-  run_command("{command} base {names.join(" ")}")
-}
-
-fn rejection_of(name: Str) -> Text {
-  "the overlay is rejected: {name} would put a handle in the tree that's above the largest valid "
-    + "handle, 0xfffffffe"
 }
 
 test "apply merges the samples as README.md shows" with scenarios {
@@ -521,8 +469,6 @@ test "a later mistake is reported in place of a disagreement" with scenarios {
     expect apply_texts(gpio_base, ["/a\nphandle = 1", ""]) == no_nodes("second")
   })
 }
-
-const omit = "apply --omit-disabled"
 
 test "apply leaves a disabled node out only with --omit-disabled" with scenarios {
   top = "// A small chip.\n/\n  model = \"Example board\"\n\n/soc/gpio@9000\n  phandle = 1\n\n"
