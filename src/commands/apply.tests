@@ -121,13 +121,6 @@ test "apply names the first listing that fails, and prints nothing" with scenari
     expect apply_texts(gpio_base, ["", bad]) == no_nodes("first")
     expect apply_texts("/\nphandle = 0xfffffffd", ["/a\nphandle = 1", "/b\nphandle = 1", bad])
       == failure(1, rejection_of("second"))
-
-    write_file("base", gpio_base)
-    write_file("bad", concat(["// ", [u8(0xff)]]))
-    expect run_command("apply {each("bad gone", "base bad gone")}")
-      == failure(2, "bad:1:4: expected UTF-8 text")
-    expect run_command("apply {each("gone bad", "base gone bad")}")
-      == failure(2, `"gone": no such file or folder`)
   })
 }
 

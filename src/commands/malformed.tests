@@ -19,36 +19,44 @@ test "a missing or malformed listing is named, whichever it is" with scenarios {
   })
 }
 
-test "a listing that repeats a node, or isn't UTF-8, is refused" with scenarios {
+test "a listing that repeats a node is refused" with scenarios {
   with_tool(() => {
     write_file("bad", "/a\n/b\n/a")
     expect run_command("renumber base bad") == failure(2, "bad:3:1: this node is already listed")
-
-    write_file("bad", concat(["// ", [u8(0xff)]]))
-    outcome = run_command("renumber base bad")
-    expect outcome.exit_code == 2 and outcome.stderr.contains("UTF-8")
   })
 }
 
-test "a byte that isn't UTF-8 is reported where it is" with scenarios {
+test "a byte that isn't UTF-8 is reported where it is, in its listing's turn" with scenarios {
+  // 0xe9 is é in Latin-1, or else the start of a character that's cut off.
+  (text, place) = each(
+    (concat(["/a\n  // é caf", [u8(0xe9)]]), "2:11"),
+    (concat(["/a\n  // é caf", [u8(0xe9)], "\n/b\n"]), "2:11"),
+    (concat(["// ", [u8(0xff)]]), "1:4"),  // This has no nodes either.
+  )
+
   with_tool(() => {
-    // This is é in Latin-1, or else the start of a character that's cut off.
-    write_file("bad", concat(["/a\n  // é caf", [u8(0xe9)], each("", "\n/b\n")]))
-    expect run_command("renumber {each("bad overlay", "base bad")}")
-      == failure(2, "bad:2:11: expected UTF-8 text")
+    write_file("bad", text)
+    for command in [
+      "renumber bad overlay",
+      "renumber base bad",
+      "apply bad gone",
+      "apply base bad gone",
+    ] {
+      expect run_command(command) == failure(2, "bad:{place}: expected UTF-8 text")
+    }
+
+    for command in ["apply gone bad", "apply base gone bad"] {
+      expect run_command(command) == failure(2, `"gone": no such file or folder`)
+    }
   })
 }
 
 test "an overlay's fixup can't point at one of the base's handles" with scenarios {
+  overlay = "/osc\n  phandle = 1\n/uart\n  clocks = &1 &7\n"
+  mistake = "no node in this listing has the handle that this fixup points at"
   with_tool(() => {
-    expect renumber_texts(
-      "/gpio\n  phandle = 7\n",
-      "/osc\n  phandle = 1\n/uart\n  clocks = &1 &7\n",
-    )
-      == failure(
-        2,
-        "overlay:4:16: no node in this listing has the handle that this fixup points at",
-      )
+    expect renumber_texts("/gpio\n  phandle = 7\n", overlay)
+      == failure(2, "overlay:4:16: {mistake}")
   })
 }
 
@@ -111,9 +119,6 @@ test "a listing with no nodes and another mistake is refused for that mistake" w
   with_tool(() => {
     expect renumber_texts("// No path comes first.\n\nmodel = \"x\"\n", clock_overlay)
       == failure(2, "base:3:1: a property must follow a node's path")
-
-    write_file("base", concat(["// ", [u8(0xff)]]))
-    expect run_command("renumber base overlay") == failure(2, "base:1:4: expected UTF-8 text")
   })
 }
 
