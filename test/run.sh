@@ -1,40 +1,15 @@
 #!/bin/sh
 # Tests the output and exit codes of the built program, $PROGRAM. It runs in an empty folder.
 set -eu
-
-# Runs a command, saves what it prints in the files out and err, and checks its exit code.
-expect_exit() {
-  expected_code=$1
-  shift
-  code=0
-  "$@" > out 2> err || code=$?
-  if [ "$code" != "$expected_code" ]; then
-    echo "$*: expected exit code $expected_code, but got $code: $(cat err)"
-    exit 1
-  fi
-}
-
-expect_text() {
-  grep -qF -- "$2" "$1" || { echo "expected '$2' in $1, but got: $(cat "$1")"; exit 1; }
-}
-
-# Prints a listing of $1 nodes, whose handles start just above $2. Each points at the next.
-listing() {
-  awk -v nodes="$1" -v above="$2" 'BEGIN {
-    for (n = 1; n <= nodes; n++) {
-      printf "/soc/device@%x\n  reg = %d 0x100\n", n, n
-      printf "  clocks = &%.0f %d\n  phandle = %.0f\n", n % nodes + 1 + above, n, n + above
-    }
-  }'
-}
+. "$(dirname "$0")/helpers.sh"
 
 # A large overlay that ends exactly on the largest valid handle.
 nodes=200000
 base_highest=$((0xfffffffe - nodes))
-listing $nodes $((base_highest - nodes)) > base
-listing $nodes 0 > overlay
-listing $nodes $base_highest > expected
-expect_exit 0 "$PROGRAM" renumber base overlay
+ring $nodes $((base_highest - nodes)) > base
+ring $nodes 0 > overlay
+ring $nodes $base_highest > expected
+expect_exit 0 'renumber base overlay'
 cmp expected out
 
 # A listing may come through a pipe.
@@ -42,7 +17,7 @@ cat overlay | "$PROGRAM" renumber base /dev/stdin | cmp expected -
 
 # The output isn't written over the base.
 cp base in_place
-expect_exit 3 sh -c '"$PROGRAM" renumber in_place overlay 1<> in_place'
+expect_exit 3 'renumber in_place overlay 1<> in_place'
 expect_text err 'in_place is unchanged'
 cmp base in_place
 
@@ -50,26 +25,26 @@ cmp base in_place
 printf '/\n  phandle = 5000\n' > small_base
 awk 'BEGIN { for (n = 1000; n < 3000; n++) printf "/n%d\n  phandle = %d\n", n, n }' > numbered
 cp numbered in_place
-expect_exit 3 sh -c 'ulimit -f 20; "$PROGRAM" renumber small_base in_place 1<> in_place'
+(ulimit -f 20; expect_exit 3 'renumber small_base in_place 1<> in_place')
 cmp numbered in_place
 expect_text err 'in_place is unchanged'
 
 # That also goes for a file that's both listings, and whose new text is shorter.
 printf '/a\nphandle = 00000001\nx = &1\n' > padded
 cp padded in_place
-expect_exit 3 sh -c '"$PROGRAM" renumber in_place in_place 1<> in_place'
+expect_exit 3 'renumber in_place in_place 1<> in_place'
 expect_text err 'in_place is unchanged'
 cmp padded in_place
 
 # After >, the shell has emptied the file before the tool can read it.
-expect_exit 2 sh -c '"$PROGRAM" renumber in_place padded > in_place'
+expect_exit 2 'renumber in_place padded > in_place'
 expect_text err 'is empty'
 test ! -s in_place
 
 # A mistake at the very end is reported like any other, and nothing is printed.
 expect_mistake() {
   { cat overlay; printf "$1"; } > bad
-  expect_exit 2 "$PROGRAM" renumber base bad
+  expect_exit 2 'renumber base bad'
   expect_text err "$2"
   test ! -s out
 }
@@ -104,22 +79,22 @@ expect_text err changed
 head -c "$(wc -c < out)" expected | cmp - out
 
 # With one more node, it doesn't fit.
-listing $((nodes + 1)) 0 > too_large
-expect_exit 1 "$PROGRAM" renumber base too_large
+ring $((nodes + 1)) 0 > too_large
+expect_exit 1 'renumber base too_large'
 expect_text err 'the overlay is rejected'
 test ! -s out
 
-expect_exit 2 "$PROGRAM" renumber base missing
+expect_exit 2 'renumber base missing'
 expect_text err 'no such file or folder'
 
 if [ -w /dev/full ]; then
-  expect_exit 3 sh -c '"$PROGRAM" renumber base overlay > /dev/full'
+  expect_exit 3 'renumber base overlay > /dev/full'
   expect_text err 'the output is incomplete'
 fi
 
-expect_exit 0 "$PROGRAM" bench
+expect_exit 0 'bench'
 expect_text out '20,000 nodes: the routines agree on 8 overlays'
 test "$(grep -c '^table .* [nmu]s ' out)" = 3
 
-expect_exit 0 "$PROGRAM" --help
+expect_exit 0 '--help'
 expect_text out usage
