@@ -1,82 +1,121 @@
 #!/bin/sh
-# Sends $PROGRAM's output to one of its own listings, in every combination of the ways below. The
-# tool has to fail and write nothing, though it prints to any other file that's opened in that way.
+# Sends $PROGRAM's output to one of its own listings. Both commands have to fail and write nothing,
+# though they print to any other file that's opened in the same way.
 set -eu
+. "$(dirname "$0")/helpers.sh"
 
-# Prints $nodes nodes, whose handles start just above $2 and are written in the format $1.
-listing() {
-  awk -v nodes="$nodes" -v format="$1" -v above="$2" 'BEGIN {
-    for (n = 1; n <= nodes; n++) {
-      printf "/soc/device@%x\n  phandle = " format "\n  link = &" format "\n", n, n + above, 1 + above
-    }
-  }'
+printf '/\n  phandle = 5000\n' > base
+printf '/a\n  phandle = 1\n' > overlay
+printf '/b\n  to = &/\n' > second
+ring 30000 0 > large_base  # These two are over 1 MiB, so renumber reads them in place.
+ring 30000 0 > large_overlay
+
+# Gives the file $1 the names hard_link and soft_link too.
+link_to() {
+  ln -f "$1" hard_link
+  ln -sf "$1" soft_link
 }
 
-# Runs renumber with the redirection $1 to the file $2, by its own name and through each kind of
-# link. The exit code has to be $3, and the file has to have the text of $4.
-expect() {
-  for name in "$2" hard_link soft_link; do
-    cp old_base base
-    cp old_overlay overlay
-    : > other
-    ln -f "$2" hard_link
-    ln -sf "$2" soft_link
-    code=0
-    sh -c "\"\$PROGRAM\" renumber base overlay $1 $name" 2> err || code=$?
-    if [ $code != "$3" ] || ! cmp -s "$4" "$2"; then
-      echo "$nodes nodes as $format, shifted by $shift, $1 $name: expected exit code $3 and" \
-        "the text of $4, but got $code: $(cat err)"
-      exit 1
-    fi
+# Runs the command $1 with the redirection $2 to the file $3, by each of its names. It has to fail
+# with the exit code $4 and the message $5, and leave the file as the shell did.
+expect_untouched() {
+  cp "$3" saved
+  if [ "$2" = '>' ]; then : > expected; else cp "$3" expected; fi
+  link_to "$3"
+  for name in "$3" hard_link soft_link; do
+    expect_failure "$4" "$1 $2 $name" "$5"
+    cmp expected "$3" || fail "$1 $2 $name: $3 was written to"
+    cp saved "$3"
   done
 }
 
-: > nothing
-for nodes in 1 30000; do  # The larger is over 1 MiB.
-  for format in %d %02d %06d %012d 0x%x 0x%08x; do
-    listing $format 0 > old_overlay
-    for shift in 1 9 100000; do
-      printf '/\nphandle = %d\n' $shift > old_base
-      case $format in
-        0x*) listing $format $shift ;;
-        *) listing %d $shift ;;
-      esac > renumbered
+# Runs the command $1 on the listings $2, with its output going to each in turn, and then elsewhere.
+check() {
+  for file in $2; do
+    expect_untouched "$1 $2" '>' $file 2 "$file is empty"
+    expect_untouched "$1 $2" '>>' $file 3 "$file is unchanged"
+    expect_untouched "$1 $2" '1<>' $file 3 "$file is unchanged"
+  done
 
-      for file in base overlay; do
-        expect '>' $file 2 nothing
-        expect '>>' $file 3 old_$file
-        expect '1<>' $file 3 old_$file
-      done
-
-      expect '>>' other 0 renumbered
-      expect '1<>' other 0 renumbered
+  expect_exit 0 "$1 $2 > usual"
+  link_to other
+  for way in '>>' '1<>'; do
+    for name in other hard_link soft_link; do
+      : > other
+      expect_exit 0 "$1 $2 $way $name"
+      cmp usual other
     done
   done
-done
+}
+
+: > other
+check renumber 'base overlay'
+check renumber 'base large_overlay'
+check renumber 'large_base large_overlay'
+check apply 'base overlay second'
+
+# One file may be both listings, and its new text may be shorter.
+printf '/a\nphandle = 00000001\nx = &1\n' > padded
+expect_untouched 'renumber padded padded' '1<>' padded 3 'padded is unchanged'
 
 # A listing that's read through a descriptor is still that file.
-for operands in '/dev/stdin overlay < base 1<> base' 'base /dev/stdin < overlay >> overlay'; do
-  code=0
-  sh -c "\"\$PROGRAM\" renumber $operands" 2> err || code=$?
-  test $code = 3
-  cmp old_base base
-  cmp old_overlay overlay
-done
+expect_untouched 'renumber /dev/stdin overlay < base' '1<>' base 3 '/dev/stdin is unchanged'
+expect_untouched 'renumber base /dev/stdin < overlay' '>>' overlay 3 '/dev/stdin is unchanged'
 
-# A rejection or a mistake comes first, even if it's the overlay's and the output goes to the base.
-for file in base overlay; do
-  for way in '>>' '1<>'; do
-    printf '/a\nphandle = 0xfffffffe\n' > old_overlay
-    expect $way $file 1 old_$file
-    printf '/a\nphandle = 0\n' > old_overlay
-    expect $way $file 2 old_$file
+# A write that failed partway would leave some handles moved, and the rest not.
+awk 'BEGIN { for (n = 1000; n < 3000; n++) printf "/n%d\n  phandle = %d\n", n, n }' > numbered
+cp numbered saved
+(ulimit -f 20; expect_failure 3 'renumber base numbered 1<> numbered' 'numbered is unchanged')
+cmp saved numbered
+
+# In renumber, the overlay's rejection or mistake comes first, even if the output goes to the base.
+printf '/c\n  phandle = 0xfffffffe\n' > too_high
+printf '/d\n  phandle = 0\n' > bad
+for way in '>>' '1<>'; do
+  for file in base too_high; do
+    expect_untouched 'renumber base too_high' $way $file 1 'the overlay is rejected'
+  done
+
+  for file in base bad; do
+    expect_untouched 'renumber base bad' $way $file 2 'bad:2:13: a handle must be'
   done
 done
 
+# In apply, the first listing that fails is named, and its own mistake or rejection comes first.
+printf '/e\n  to = &/f\n' > lost
+expect_untouched 'apply base overlay lost' '>>' overlay 3 'overlay is unchanged'
+expect_untouched 'apply base lost overlay' '>>' overlay 2 'lost:2:8: no such node'
+expect_untouched 'apply base lost overlay' '>' overlay 2 'lost:2:8: no such node'
+expect_untouched 'apply base lost' '>>' lost 2 'lost:2:8: no such node'
+expect_untouched 'apply base too_high' '>>' too_high 1 'the overlay is rejected: too_high'
+
 # An empty listing anywhere else just has no nodes, and a device isn't emptied by being written to.
-for operands in 'nothing nothing > out' '/dev/null /dev/null > /dev/null'; do
-  code=0
-  sh -c "\"\$PROGRAM\" renumber $operands" 2> err || code=$?
-  test $code = 2
-  grep -q 'no nodes' err
+: > nothing
+no_nodes='1:1: this listing has no nodes'
+expect_failure 2 'renumber nothing nothing' "nothing:$no_nodes"
+expect_failure 2 'renumber /dev/null /dev/null > /dev/null' "/dev/null:$no_nodes"
+expect_failure 2 'apply base /dev/null > /dev/null' "/dev/null:$no_nodes"
+
+# A link's path may be too long to look up. The tool then can't tell where its output is going.
+top=$PWD
+folder=$(printf '%0200d' 0)
+trap 'rm -rf "$top/$folder"' EXIT
+
+cat base overlay > saved
+for file in base overlay; do
+  for command in renumber apply; do
+    (
+      for _ in $(seq 30); do
+        mkdir -p $folder
+        cd -P $folder
+      done
+
+      ln -f "$top/$file" link
+      exec 3<> link
+      cd "$top"
+      expect_exit 3 "$command base overlay >&3"
+    )
+    expect_text err 'phandles: nothing is printed'  # The runtime's own message comes before it.
+    cat base overlay | cmp saved -
+  done
 done

@@ -15,32 +15,6 @@ cmp expected out
 # A listing may come through a pipe.
 cat overlay | "$PROGRAM" renumber base /dev/stdin | cmp expected -
 
-# The output isn't written over the base.
-cp base in_place
-expect_exit 3 'renumber in_place overlay 1<> in_place'
-expect_text err 'in_place is unchanged'
-cmp base in_place
-
-# Nor over the overlay, where a write that fails would leave some handles moved, and the rest not.
-printf '/\n  phandle = 5000\n' > small_base
-awk 'BEGIN { for (n = 1000; n < 3000; n++) printf "/n%d\n  phandle = %d\n", n, n }' > numbered
-cp numbered in_place
-(ulimit -f 20; expect_exit 3 'renumber small_base in_place 1<> in_place')
-cmp numbered in_place
-expect_text err 'in_place is unchanged'
-
-# That also goes for a file that's both listings, and whose new text is shorter.
-printf '/a\nphandle = 00000001\nx = &1\n' > padded
-cp padded in_place
-expect_exit 3 'renumber in_place in_place 1<> in_place'
-expect_text err 'in_place is unchanged'
-cmp padded in_place
-
-# After >, the shell has emptied the file before the tool can read it.
-expect_exit 2 'renumber in_place padded > in_place'
-expect_text err 'is empty'
-test ! -s in_place
-
 # A mistake at the very end is reported like any other, and nothing is printed.
 expect_mistake() {
   { cat overlay; printf "$1"; } > bad
@@ -88,8 +62,9 @@ expect_exit 2 'renumber base missing'
 expect_text err 'no such file or folder'
 
 if [ -w /dev/full ]; then
-  expect_exit 3 'renumber base overlay > /dev/full'
-  expect_text err 'the output is incomplete'
+  expect_failure 3 'renumber base overlay > /dev/full' 'the output is incomplete'
+  printf '/a\n' > small
+  expect_failure 3 'apply small small > /dev/full' 'the output is incomplete'
 fi
 
 expect_exit 0 'bench'
