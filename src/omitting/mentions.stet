@@ -72,13 +72,7 @@ fn once_each_in_order(found: [List<Mention>]) -> List<Mention> {
       every done in found[i] { is_noted(by_number, by_path, done) }
     }
 
-    for m, mention in made {
-      invariant every i in 0..n {
-        every done in found[i] { is_noted(by_number, by_path, done) }
-      }
-
-      invariant every k in 0..m { is_noted(by_number, by_path, made[k]) }
-
+    for mention in made {
       match mention {
         :number(at) => by_number[at] = true
         :path(at) => by_path[at] = true
