@@ -1,59 +1,75 @@
 # phandles
 
-Moves every handle in a hardware description overlay above the highest handle of its base tree, so that the two can be merged, and can merge them too. It has two routines for moving the handles, and a benchmark that compares them.
+`phandles` is for engineers who bring up boards. A board's hardware is described by a tree of nodes, as in a devicetree, and this tool renumbers an addition to that tree so that the two can be merged. It can merge them too.
 
-- The **plain walk** visits each of the overlay's numbers in turn, and shifts each handle and local fixup as it meets it.
-- The **table-driven remap** shifts them in bulk. As the overlay is read, its handles and fixups are put end to end in a relocation table, so the remap tests the highest and adds to them all.
+- A **handle** is a number that identifies a node, so that other nodes can refer to it.
+- An **overlay** is a set of nodes and properties to add to a **base** tree, such as those of an add-on board. It numbers its handles by itself, so they may clash with the base's.
+- A **fixup** is a reference to a handle in the same file, and is written with `&`. When the handle moves, the fixup has to move with it.
 
-All three commands run both routines, and refuse the table-driven one if they disagree.
+## Renumbering an overlay
 
-## Running it
+The base and the overlay are text files, called **listings**. This base, samples/base.tree, has the handles 1 and 7:
 
-    stet build
-    tmp/main renumber samples/base.tree samples/overlay.tree
-    tmp/main apply samples/base.tree samples/overlay.tree samples/modem.tree
-    tmp/main bench
-    tmp/main bench --nodes 2000 --nodes 50000 --seed 7
+    // A small board.
+    /
+      model = "Example board"
 
-`renumber` prints the overlay with the base's highest handle added to each handle and local fixup. The rest of the text, comments included, stays as it was. It refuses to print to either listing's file, however that's opened or linked. That can't save a listing from `>`, since the shell empties the file before the tool starts.
+    /soc/interrupt-controller@8000
+      interrupt-controller
+      phandle = 1
 
-It reads the listings in pieces, on all cores, and runs the routines on each piece's handles and fixups, without its plain numbers. On 4 cores with AVX-512, two listings of 2 million nodes and 290 MB each take about 0.15 s and 50 MB, or 0.2 s if the output goes to a file. A listing that comes through a pipe is held in memory. A malformed one is too, and takes a second or two at that size, since a slower reader finds the mistake.
+    /soc/gpio@9000
+      interrupt-parent = &1
+      phandle = 7
 
-`apply` merges overlays into the base, and prints the result. See [Applying overlays](#applying-overlays), and for `--omit-disabled`, [Leaving out disabled nodes](#leaving-out-disabled-nodes).
+This overlay, samples/overlay.tree, has the handles 1 and 2:
 
-`bench` generates 8 bases and overlays of each size, and times a call of each routine:
+    /soc/oscillator
+      clock-frequency = 48000000
+      phandle = 1
 
-    5,000 nodes: the routines agree on 8 overlays
-           a call    best  spread  rounds           rate  against walk
-    walk   123 us  103 us   19.1%     100  40.6 Mnodes/s
-    table  822 ns  718 ns   16.9%     100  6.09 Gnodes/s  147.09x faster
+    /soc/uart@a000
+      compatible = "ns16550a"
+      clocks = &1          // the oscillator
+      reset-gpios = 7 2 0  // 7 is a handle in the base
+      phandle = 0x02
 
-Only the renumbering is timed. Reading the listings, which includes filling in the table, takes far longer than either routine. The walk takes a branch on each of a node's 10 or so numbers, while the remap sees only the 1.5 that move, and adds to a vector of them at a time.
+Build the tool, and run `renumber`:
 
-| Exit code | Meaning |
-|-|-|
-| 0 | Success. |
-| 1 | An overlay is rejected, since a handle would exceed 0xfffffffe. Nothing is printed. |
-| 2 | The command line is wrong, or a listing is unreadable, malformed or was emptied by `>`. Or a path names no node, or `--omit-disabled` leaves no nodes. Or an overlay of over 1 MiB changed before `renumber` had printed all of it. |
-| 3 | The output couldn't be written. Or it's going to one of the listings' files, or the tool can't tell whether it is, so nothing is printed. |
-| 4 | The routines disagree. `renumber` and `apply` go by the plain walk, and `bench` stops. |
-| 141 | The output's reader went away, as after `\| head`. |
+    $ stet build
+    $ tmp/main renumber samples/base.tree samples/overlay.tree
+    /soc/oscillator
+      clock-frequency = 48000000
+      phandle = 8
+
+    /soc/uart@a000
+      compatible = "ns16550a"
+      clocks = &8          // the oscillator
+      reset-gpios = 7 2 0  // 7 is a handle in the base
+      phandle = 0x09
+
+It has added the base's highest handle, 7, to each handle and fixup, and left the rest of the text as it was. If that would take a handle past 0xfffffffe, the overlay is rejected, since gaps among its handles are never closed.
+
+Send the output to a new file. The tool refuses to print to one of its listings, but it can't save a listing from `>`, since the shell empties the file first. Messages go to standard error, even if you've sent that to a listing.
+
+`renumber` says nothing about two things that can spoil a merge:
+
+- **A node may have a handle in both listings.** Paths aren't compared, so the overlay's handle moves like any other. Whatever merges them has to keep the base's handle, as `apply` does.
+- **A plain number is never checked against the base.** If the overlay above had 8 in place of 7, that would point at its own oscillator after the merge. With `apply`, you can name the base's nodes by their paths instead.
 
 ## The listing format
 
-    /soc/oscillator            // a node, by its full path
-      phandle = 1              // its handle, from 1 to 0xfffffffe
-    /soc/uart@a000
-      compatible = "ns16550a"  // a string, in which \" is a quote and \\ a backslash
-      clocks = &1 0x20         // a local fixup that points at handle 1, and a number
-      reset-gpios = 7 2 0      // numbers, of which 7 is a handle in the base
-      dma-coherent             // a property with no value
+A listing is UTF-8 text with one node or property on each line, and it needs at least one node, even if that's just `/`.
 
-A listing is UTF-8 text, with one node or property on each line. It needs at least one node, even if that's just `/`, so an empty file is malformed. Lines end in LF or CR LF. A comment is malformed if it has a CR with anything but blanks after it, since it would hide any lines that end in CR alone. Numbers have 32 bits, and are decimal or start with `0x`. Write `&` before each reference to a handle in the same listing, since a plain number is never changed.
+- A node's line has its full path, and its properties follow it.
+- A property is a name, alone or with `=` and some values. `phandle` gives its node's handle, from 1 to 0xfffffffe.
+- A value is a number, a fixup or a string. Numbers have 32 bits, and are decimal or start with `0x`. In a string, `\"` is a quote and `\\` is a backslash.
+- A plain number is never changed, so write `&` before each reference to a handle in the same listing.
+- Lines end in LF or CR LF. A comment starts with `//`, and may have only blanks after a CR, since it would otherwise hide any lines that end in CR alone.
 
 ## Applying overlays
 
-`apply BASE OVERLAY...` merges each overlay in turn into the *tree*, which starts as the base. In its overlays, a value may be `&` and a full path, which names a node in the tree or anywhere in that overlay. samples/modem.tree has two:
+`apply BASE OVERLAY...` merges each overlay in turn into the **tree**, which starts as the base, and prints the result. In its overlays, a value may also be `&` and a full path, which names a node in the tree or anywhere in that overlay. samples/modem.tree has two of those:
 
     /soc/uart@a000
       reset-gpios = &/soc/gpio@9000 2 0
@@ -64,12 +80,9 @@ A listing is UTF-8 text, with one node or property on each line. It needs at lea
     /regulator
       microvolts = 3300000
 
-The command above prints the base, and then the nodes that the two overlays added:
+The result starts with the base's 11 lines, and `tail` shows the rest:
 
-    ...
-    /soc/gpio@9000
-      interrupt-parent = &1
-      phandle = 7
+    $ tmp/main apply samples/base.tree samples/overlay.tree samples/modem.tree | tail -n +12
     /soc/oscillator
       clock-frequency = 48000000
       phandle = 8
@@ -84,122 +97,107 @@ The command above prints the base, and then the nodes that the two overlays adde
       microvolts = 3300000
       phandle = 10
 
-- **Lines.** The base's lines stay as they are unless they're replaced, so the result can be diffed against it. An overlay's nodes and properties are copied whole, and its other lines are left out. Every line keeps its ending, and one with none gets LF.
-- **Nodes** are matched by their exact paths. A new one goes at the end of the tree.
-- **A property** replaces its node's first line of that name, and any others of that name go. A new one goes just after the node's last property, or after its path if it has none.
-- **Handles and local fixups** move up by the tree's highest handle at that point. But a node that has a handle in the tree keeps it. The overlay's `phandle` and `linux,phandle` lines for that node are left out, and its fixups to it take the tree's handle.
-- **A path** is printed as its node's handle, in decimal. Once the overlay is merged, the nodes that it names and that have no handle get the next ones, in the order in which it first names them.
-- **If a listing fails,** the first that does is named, and nothing is printed. The output can't go to any of the listings' own files.
+- The base's lines stay as they are unless they're replaced. An overlay's node and property lines are copied whole, and its other lines are dropped. Every line keeps its ending, and one with none gets LF.
+- Nodes are matched by their exact paths, and a new one goes at the end of the tree.
+- A property replaces its node's first line of that name, and any others of that name go. A new one goes after the node's last property, or after its path if it has none.
+- Handles and fixups move up by the tree's highest handle at that point. But a node that has a handle in the tree keeps it, so the overlay's handle lines for it are dropped, and its fixups take the tree's number.
+- A path is printed as its node's handle, in decimal. Once the overlay is merged, the named nodes that have no handle get the next ones, in the order in which they were first named.
+- If a listing fails, the first that does is named, and nothing is printed.
 
-Everything is held in memory. Fifty overlays of 1,000 nodes on a base of 200,000 take about 0.3 s and 90 MB, and a base of 2 million nodes and 290 MB takes 3.6 s and 1.3 GB.
+### Leaving out disabled nodes
 
-## Leaving out disabled nodes
+`apply --omit-disabled BASE OVERLAY...` merges as usual, and fails wherever that would. It then leaves out each disabled node, with the nodes below it. If you apply overlays in several runs, give the option only to the last.
 
-`apply --omit-disabled BASE OVERLAY...` merges as usual, and then leaves each disabled node out of what it prints, with the nodes below it.
+- A node is disabled if, after the last overlay, the whole value of its last `status` line is exactly `"disabled"`.
+- A node is below another if its path starts with the other's and then `/`, wherever it's listed and whatever its own status. Every other node is below `/`.
+- The lines from a node's path to its last property go, with any comments and blank lines among them. All other lines stay, and so do gaps among the handles.
+- A node is still printed, unchanged, if a printed node has an `&` reference to it. So are the nodes above it, and whatever those refer to in turn, but not the rest of those below it.
 
-- **A node is disabled** if the whole value of its last `status` line is the one string `"disabled"`, spelled exactly so. That's decided after the last overlay, so an overlay can turn a node on or off. If you apply overlays in several runs, give the option only to the last.
-- **A node is below another** if its path starts with the other's and then `/`, wherever it's listed and whatever its own status. So `/soc/uart2` isn't below `/soc/uart`. Every other node is below `/`.
-- **A node's lines** go from its path to its last property, with any comments and blank lines between those. All other lines stay, and so do gaps among the handles.
-- **A node is still printed if a printed node has an `&` reference to it,** since that would otherwise point at nothing. So are the nodes above it, which keeps it disabled, and whatever those refer to in turn. To be rid of it, disable the node that refers to it, or replace that property.
-- **A plain number or a string keeps no node,** since it may not be a reference. It only gets a [warning](#warnings). So in an overlay, name the base's nodes by `&` and their paths.
-- **Whatever fails without the option** fails in the same way, first. If no node would be left, nothing is printed, and the exit code is 2.
-
-With this as the merged tree, only `/spi` and `/spi/flash` are left out:
-
-    /uart
-      clocks = &1
-    /pll
-      status = "disabled"
-      phandle = 1
-    /spi
-      status = "disabled"
-    /spi/flash
-      status = "okay"
-
-On 4 cores, the option adds 10% to 30% to the time for a base of 2 million nodes, and no memory to speak of. It sorts the paths, so it can double the time if they come in random order and have hardly any properties.
-
-### Warnings
-
-If a printed node may point at one that's left out, standard error says so. The output and the exit code stay the same.
+A plain number or a string keeps no node, since it may not be a reference. If it might point at a node that's left out, you get a warning on standard error, and the output and the exit code stay the same:
 
     phandles: left out /gpio, but a printed node has the number 7
     phandles: left out /uart, but a printed node has its path
 
-- **A plain number counts** if it equals the node's handle in the merged tree, however it's spelled. The message gives it in decimal.
-- **A string counts** if it's exactly the node's path, or that path, `:` and anything, as in `"/uart:115200n8"`.
-- Only the printed nodes' values count, and never their comments.
-- Each node gets each warning once at most, in the tree's order, with the number's first.
+A printed node's number counts if it equals the node's handle in the merged tree. A string counts if it's the node's path, alone or before a `:`, as in `"/uart:115200n8"`. Comments never count. Each node gets each warning once at most, in the tree's order, with the number's first. A warning can be a false alarm, as when the number is really a pin's.
 
-**A warning can be a false alarm,** since the tool doesn't know what a property means. If handle 2 is left out, `reset-gpios = &7 2 0` gets one, though that 2 is a pin.
+## The two routines and the benchmark
 
-## Before you merge
+The tool has two routines for moving handles. The **plain walk** visits each of the overlay's numbers, and shifts each handle and fixup as it meets it. The **table-driven remap** shifts them in bulk, in a relocation table that holds them end to end. Every run of every command checks that the two agree, and refuses the remap if they don't.
 
-`renumber` accepts both of these without a word, and each can spoil a merge. `apply` takes care of the first, and of the second if you name the base's nodes by their paths.
+`bench` generates 8 bases and overlays of each size, and times a call of each routine. You can repeat `--nodes`, and choose other trees with `--seed`. Your times will differ from these:
 
-- **A node that has a handle in both listings.** Their paths aren't compared, so the overlay's handle moves like any other. Whatever merges them has to keep the base's handle. If it lets the overlay's replace it, the base's references to that node point at nothing.
-- **A wrong reference to the base.** A plain number is never checked against the base. If you write 8 where the base's handles end at 7, it can point at one of the overlay's own nodes after the merge.
+    $ tmp/main bench --nodes 5000
+    5,000 nodes: the routines agree on 8 overlays
+           a call    best  spread  rounds           rate  against walk
+    walk   116 us  101 us   11.0%     100  43.2 Mnodes/s
+    table  822 ns  743 ns    9.9%     100  6.08 Gnodes/s  140.88x faster
+
+Only the renumbering is timed. Reading the listings and filling in the table take far longer than either routine.
+
+## Exit codes
+
+| Code | Meaning |
+|-|-|
+| 0 | The command succeeded. |
+| 1 | An overlay is rejected, since a handle would exceed 0xfffffffe. Nothing is printed. |
+| 2 | The command line is wrong, or a listing is unreadable, malformed or was emptied by `>`. Or a path names no node, `--omit-disabled` leaves no nodes, or a large overlay changed while `renumber` was at work. |
+| 3 | The output couldn't be written. Or it's going to a listing's file, or the tool can't tell whether it is, so nothing is printed. That check needs the system to have a /dev/stdout. |
+| 4 | The routines disagree. `renumber` and `apply` go by the plain walk, and `bench` stops. |
+| 102 | The run was refused memory. |
+| 141 | The output's reader went away, as after `\| head`. |
+
+## Large listings
+
+These figures are for listings of 2 million nodes and 290 MB, on 4 cores with AVX-512.
+
+`renumber` takes about 0.2 s and 50 MB. It doesn't hold a file of over 1 MiB in memory, so it reads such an overlay again to print it, a piece at a time. It checks each piece's CRC-64 before it prints that piece, which catches an accidental change, but not a crafted one. A listing that's piped or malformed is held in memory, and a mistake takes a second or two to find.
+
+`apply` holds everything in memory, and takes about 3.6 s and 1.3 GB. `--omit-disabled` adds 10% to 30% to the time, or can double it if the paths are in random order and have hardly any properties.
 
 ## What's proved
 
-`renumber` cuts each listing into *pieces* of whole nodes, and finds the *place* in the text of each handle and fixup. Its proofs take for granted that each piece starts on a new line, and that each place has a well-formed 32-bit number of its own. Cutting the pieces and finding the places are only tested.
-
-**Reading `renumber`'s listings**
-- `renumber` never succeeds unless it has read a node from each listing, which is a line that starts with a single `/`, after any blanks. It's only tested that one node is enough.
-- Each handle and fixup has the value of the number that's written at its place, in decimal or hex.
-- The handles and fixups pass `renumber`'s check exactly when each handle is valid and belongs to one node, and each fixup points at one of them. The same is proved of the check that `apply` and `bench` use.
-- The number that the overlay is moved by is the highest of the base's handles, or 0 if it has none.
+`stet prove` proves these for every input.
 
 **The two routines**
 - The remap gives the same numbers as the walk, and rejects the same overlays. Neither crashes or hangs.
-- The table that `bench` gives them has every handle and fixup that was read, in order, and no plain number.
+- Whatever a faulty remap answered, the difference would be noticed, and the walk's numbers would be chosen.
 
-**Moving the handles, in `renumber`**
-- The routines are found to agree exactly when they gave the same answer for every piece. Whatever a faulty one answers for a piece, the walk's numbers are used.
-- The whole overlay is rejected exactly when a handle would go past 0xfffffffe. Otherwise every handle and fixup, in every piece, goes up by the same amount.
-- Every renumbered handle is above all of the base's, is at most 0xfffffffe, and belongs to one node. Every local fixup points at the same node as before, whichever piece that's in.
-- Once both listings have been read, `renumber` starts printing the overlay exactly when it fits, unless it finds that the output may be going to a listing's file. It only succeeds if it finishes. What it prints from is the overlay that it read, moved above the base that it read.
+**`renumber`**
 
-**Writing `renumber`'s output**
-- A piece's new text is its old text with the new number at each place, and no other byte changed.
-- A new number reads back as itself, and one in hex stays in hex and is no narrower.
+These take for granted that a listing was cut into pieces at the starts of lines, and that each place where a handle or a fixup was found has a well-formed 32-bit number of its own.
+- A listing is only accepted if a node's line was read from it.
+- Each handle and fixup is read as the number that's written at its place.
+- They pass their check exactly when each handle is valid and belongs to one node, and each fixup points at one of them. The same holds of the check that `apply` and `bench` use.
+- The overlay is rejected exactly when a handle would go past 0xfffffffe. Otherwise every handle and fixup goes up by the base's highest handle.
+- Every renumbered handle is above all of the base's, is at most 0xfffffffe, and belongs to one node. Every fixup points at the same node as before.
+- Once both listings have been read, printing starts exactly when the overlay fits, unless the output may be going to a listing. The command only succeeds if the printing finishes.
+- Each piece's new text is its old text with the new numbers, and no other byte changed. A new number reads back as itself, and one in hex stays in hex and is no narrower.
 
-**Applying**
+**`apply`**
 
-`apply` keeps a record of each node's handle. These rules are proved of that record, and not of the printed text.
+These are about its record of each node's handle, and not about the printed text.
 - No two nodes share a handle, none is above 0xfffffffe, and an overlay never changes a handle that a node already has.
-- A node that gets its handle from an overlay gets that number plus the tree's highest. An overlay's own handles are found to fit exactly when none of those would go past 0xfffffffe.
-- Each named node has a handle afterward, unless the last valid one is taken. Those that need one get the next numbers, with none skipped.
-- The number that's chosen for each fixup, and for each path, is the handle that its node has once that overlay is merged. No plain number is chosen to be replaced.
+- A node that gets its handle from an overlay gets that number plus the tree's highest. Those handles are found to fit exactly when none would go past 0xfffffffe.
+- Each named node that has no handle gets one of the next numbers, with none skipped, unless the last valid one is taken.
+- The number that's chosen for each fixup and each path is its node's handle. No plain number is chosen to be replaced.
 
-The rest of merging is only tested. That includes reading each listing's numbers, finding which node has which handle, and writing the text, since `apply` doesn't use `renumber`'s code for those. It's also only tested that `apply` merges every overlay that fits, in order, and that it reports a disagreement between the routines.
+**`--omit-disabled`**
 
-**Leaving out disabled nodes**
-
-These are about which nodes are chosen to be printed, and which to be warned of. Reading a node's status and its values is only tested, and so is writing the text and the warnings.
+These are about which nodes are chosen, given the statuses and values that were read from them.
 - A node is only left out if it's disabled, or below one that is.
-- No node is left out if a printed one has an `&` reference to it. A node that's only referred to by a plain number can be left out.
-- A node that's left out is chosen for the warning whenever a printed one has its handle as a plain number, or its path as a string, alone or before a `:`.
-
-It's only tested that the other disabled nodes, and those below them, really are left out, that a printed node keeps the ones above it, and that there are no other warnings.
+- No node is left out if a printed one has an `&` reference to it.
+- A node that's left out is chosen for a warning whenever a printed one has its handle as a plain number, or its path as a string.
 
 **Files**
+- The program writes to nothing but its output and its messages.
+- Nothing is printed until the tool has asked, of each file that it has read, whether the output is going to it, and the answer was no. A failure to find out never counts as a no.
 
-- The compiler checks that the program writes to no file but its output and its messages. Those go to standard error, even if you've sent that to a listing.
-- `renumber` and `apply` print nothing until they've asked, of each file that they've read, whether the output is going to it, and the answer was no. A failure to find out never counts as a no. It's only tested that the answer is right, and that needs the system to have a /dev/stdout.
+## What's only tested
 
-### Checked on every run
+`stet test --scripts` runs the tests. Many of them compare the code with a plain reader or a slow model, on generated and damaged listings.
 
-- The two routines give the same answer.
-- In `renumber`, each piece of a large overlay has the same CRC-64 when it's read again as it had at first, before any of that piece is printed. That catches an accidental change, but not one that's crafted to keep the checksum.
-
-### Only tested
-
-These are compared with a plain version, on generated and damaged listings:
-
-- Cutting a listing into pieces, checking its syntax, which includes the CRs in its comments, and noticing a node that's listed twice.
-- Finding the place of every handle and fixup and of nothing else, and telling when a node repeats its own handle. That includes what the proofs above take for granted.
-- Keeping each piece with its own part of the text.
-
-`apply`'s whole output is compared with a slow model's, on generated stacks of overlays. That covers where each line goes, how numbers are spelled, and the order in which named nodes get their handles. Tests on those stacks also check that every printed reference points at the node that it meant, and that applying them at once prints the same as applying them one at a time. The output with `--omit-disabled` is compared with the model's too, and is checked to be the usual result less some whole lines, and to be valid as a base. Its warnings are compared with the model's as well.
-
-Opening the files, printing the pieces in order, the messages, the exit codes and the benchmark are only tested too. Apart from the two routines, no code is proved never to crash or hang.
+- Reading a listing is only tested. That means cutting it into pieces, checking its syntax, noticing a repeated node, and finding each handle and fixup, so it includes what `renumber`'s proofs take for granted. It's also only tested that a valid listing is accepted, and that the pieces are printed in order, each from its own part of the text.
+- For `apply`, it's only tested that each listing's numbers are read correctly and matched with their nodes, that every overlay that fits is merged in order, and that the text is right. Tests also check that every printed reference points at the node that it meant, and that applying overlays at once is the same as applying them one at a time.
+- For `--omit-disabled`, reading the statuses and values is only tested, and so is writing the text and the warnings. It's also only tested that the other disabled nodes really are left out, that a printed node keeps those above it, and that there are no other warnings.
+- Telling whether the output is a listing's file is only tested. So are the messages, the exit codes, the report of a disagreement and the benchmark. Exit code 102 comes from Stet's runtime, and has no test here.
+- Apart from the two routines, no code is proved never to crash or hang.
