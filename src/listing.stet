@@ -186,7 +186,8 @@ fn Reader.skip_string(edit self) {
   }
 }
 
-fn Reader.read_cell(edit self, role: Role) -> u32 {
+// This is called for every number, so inlining it saves `apply` a few percent.
+inline fn Reader.read_cell(edit self, role: Role) -> u32 {
   start = @input.offset()
   cell = parse_cell(@input.eat_until_one_of(word_ends))
     else fail @input.error_at(start, "expected a number from 0 to 0xffffffff")
